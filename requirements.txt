@@ -1,0 +1,1 @@
+# files: legacy/last_pier.py

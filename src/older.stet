@@ -1,0 +1,25 @@
+// Runs the operator's older correction, legacy/last_pier.py. older.py answers the port.
+import glue
+import ./trips { Trip }
+
+// The load on each crossing, which may be negative, and the position of the busiest crossing.
+pub data Answer { loads: List<Int>, busiest: Size } where busiest < loads.size
+
+pub port LastPier {
+  correct(boardings: [Int], departures: [Int]) readonly -> Answer fails glue.LibraryError
+}
+
+pub data Failure { reason: Text }
+
+pub fn correct(trip: Trip) -> Answer {
+  claim if succeeds { result.loads.size == trip.distances.size }
+
+  boardings = trip.stops.map(stop => Int(stop.on.count))
+  departures = trip.stops.map(stop => Int(stop.off.count))
+  answer = LastPier.correct(boardings, departures) catch e { fail Failure { reason: e.message } }
+  if answer.loads.size != trip.distances.size {
+    fail Failure { reason: "it didn't give one load for each crossing" }
+  }
+
+  answer
+}

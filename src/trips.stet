@@ -1,0 +1,23 @@
+// A trip as it was counted.
+
+// This is far more than any boat carries. It keeps the arithmetic exact, and it catches a counter
+// that reports a fault as a huge number.
+pub type Count = Int where 0 <= it <= 1_000_000
+pub type Capacity = Count where it >= 1
+
+pub type Distance = Decimal(3)
+pub type Kilometers = Distance where 0 <= it <= 40_000
+
+// A counter with twice the weight takes half as much of a correction, and an exact one takes none.
+pub type Weight = Int where 1 <= it <= 100
+pub type Reliability = weighted(Weight) | exact
+
+// What one counter reported at one stop.
+pub data Reading { count: Count, reliability: Reliability }
+
+// People get off before others get on. A head count is taken after both, as the boat leaves.
+pub data Stop { pier: Text, off: Reading, on: Reading, head_count: Count? = none }
+
+// Crossing i goes from stop i to stop i + 1.
+pub data Trip { name: Text, capacity: Capacity, stops: List<Stop>, distances: List<Kilometers> }
+  where stops.size >= 2 and distances.size == stops.size - 1
