@@ -1,0 +1,80 @@
+// Corrects a stretch of a trip whose load is known at both ends.
+//
+// A stretch is a list of flows, each of which is one counter's people. A correction of it is a list
+// of loads: the one before each flow, and the one after the last.
+import ./shares { Taker }
+import ./trips { Reading }
+
+pub type Direction = off | on
+pub data Flow { direction: Direction, reading: Reading }
+
+// Returns how much the flow changes the load, as it was counted.
+pub fn Flow.change(self) -> Int {
+  match @direction {
+    :off => -@reading.count
+    :on => @reading.count
+  }
+}
+
+// No count is negative, and an exact one stays as it is.
+pub spec fn allows(flow: Flow, before: Int, after: Int) -> Bool {
+  people = if flow.direction == :on { after - before } else { before - after }
+  people >= 0 and (flow.reading.reliability != :exact or people == flow.reading.count)
+}
+
+pub spec fn connects(flows: [Flow], start: Int, end: Int, loads: [Int]) -> Bool {
+  loads.size == flows.size + 1
+    and loads[0] == start
+    and loads[flows.size] == end
+    and every at in 0..flows.size { allows(flows[at], loads[at], loads[at + 1]) }
+}
+
+pub spec fn is_correction(flows: [Flow], start: Int, end: Int, loads: [Int]) -> Bool {
+  connects(flows, start, end, loads) and every load in loads { load >= 0 }
+}
+
+// Returns what the flow can do to close a gap, which is positive if the load has to rise. A count
+// can grow by the whole gap, but can only shrink to 0.
+fn Flow.taker(self, gap: Int) -> Taker {
+  :weighted(weight) = @reading.reliability else return Taker { weight: 1, room: 0 }
+  grows = (@direction == :on) == (gap > 0)
+  Taker { weight, room: if grows { gap.abs() } else { @reading.count } }
+}
+
+// Returns the cheapest loads from `start` to `end`, even if some are negative.
+fn spread(flows: [Flow], start: Int, end: Int) -> List<Int>? {
+  claim if result is some(loads) { connects(flows, start, end, loads) }
+
+  gap = end - start - flows.sum(flow => flow.change())
+  portions = try shares.split(gap.abs(), flows.map(flow => flow.taker(gap)))
+  var loads: List<Int> = [start]
+  for at, flow in flows {
+    invariant loads.size == at + 1 and loads[0] == start
+    invariant loads[at]
+      == start
+        + flows[..at].sum(each => each.change())
+        + if gap > 0 { portions[..at].sum() } else { -portions[..at].sum() }
+    invariant every i in 0..at { allows(flows[i], loads[i], loads[i + 1]) }
+
+    adjustment = if gap > 0 { portions[at] } else { -portions[at] }
+    loads.push(loads[at] + flow.change() + adjustment)
+  }
+
+  loads
+}
+
+// Returns the cheapest correction, or none if there isn't any.
+pub fn settle(flows: [Flow], start: Int, end: Int) -> List<Int>? {
+  proved require start >= 0 and end >= 0
+  claim if result is some(loads) { is_correction(flows, start, end, loads) }
+
+  loads = try spread(flows, start, end)
+  lowest = loads.find_min_by(load => load) else panic("the loads include the starting one")
+  if loads[lowest] >= 0 { return loads }
+
+  // Costs are convex, so a cheapest correction has the boat empty where the load fell furthest.
+  // That makes two shorter stretches.
+  before = try settle(flows[..lowest], start, 0)
+  after = try settle(flows[lowest..], 0, end)
+  before + after[1..]
+}

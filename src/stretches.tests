@@ -1,0 +1,32 @@
+import ./trips { Count, Reliability }
+
+fn on(count: Count, reliability: Reliability = :weighted(1)) -> Flow {
+  Flow { direction: :on, reading: Reading { count, reliability } }
+}
+
+fn off(count: Count, reliability: Reliability = :weighted(1)) -> Flow {
+  Flow { direction: :off, reading: Reading { count, reliability } }
+}
+
+test "counts that agree stay as they are" {
+  expect settle([on(9), off(4), on(1)], 2, 8) == [2, 11, 7, 8]
+}
+
+test "a difference is shared between boardings and departures" {
+  expect settle([on(50), off(44)], 0, 0) == [0, 47, 0]
+  expect settle([on(44), off(50, :weighted(2))], 0, 0) == [0, 48, 0]
+}
+
+test "a count shrinks no further than 0" {
+  expect settle([on(1), on(50), off(21)], 0, 0) == [0, 0, 36, 0]
+}
+
+test "a negative load is corrected even if the totals agree" {
+  expect settle([on(10), off(14), on(9), off(5)], 0, 0) == [0, 12, 0, 7, 0]
+}
+
+test "an exact count is kept, or there's no correction" {
+  expect settle([on(50, :exact), off(44)], 0, 0) == [0, 50, 0]
+  expect settle([on(50, :exact), off(44, :exact)], 0, 0) is none
+  expect settle([on(5, :exact), off(6, :exact), on(1)], 0, 0) is none
+}
