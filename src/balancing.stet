@@ -1,0 +1,112 @@
+// Corrects a whole trip. Its head counts cut it into stretches, which are corrected separately.
+import ./stretches { Flow }
+import ./trips { Reading, Stop }
+
+// The corrected counts at a stop, and the load as the boat leaves it.
+pub data Call { off: Int, on: Int, load: Int }
+
+// No correction fits the stops from `first` to `last`, given the head counts around them.
+pub data Contradiction { first: Size, last: Size }
+
+spec fn arriving(calls: [Call], at: Int, start: Int) -> Int {
+  if at == 0 { start } else { calls[at - 1].load }
+}
+
+spec fn respects(reading: Reading, people: Int) -> Bool {
+  people >= 0 and (reading.reliability != :exact or people == reading.count)
+}
+
+// The calls could have happened at these stops, on a boat that began with `start` people.
+spec fn could_happen(stops: [Stop], start: Int, calls: [Call]) -> Bool {
+  calls.size == stops.size and every at, call in calls {
+    respects(stops[at].off, call.off)
+      and respects(stops[at].on, call.on)
+      and call.off <= arriving(calls, at, start)
+      and call.load == arriving(calls, at, start) - call.off + call.on
+  }
+}
+
+spec fn meets_head_counts(stops: [Stop], calls: [Call]) -> Bool {
+  every at, stop in stops { stop.head_count is none or stop.head_count == calls[at].load }
+}
+
+// What any correction of a trip has to be. The boat starts empty and ends empty.
+pub spec fn is_correction(stops: [Stop], calls: [Call]) -> Bool {
+  could_happen(stops, 0, calls)
+    and meets_head_counts(stops, calls)
+    and arriving(calls, calls.size, 0) == 0
+}
+
+// Returns each stop's departures and then its boardings.
+fn flows_of(stops: [Stop]) -> List<Flow> {
+  claim result.size == 2 * stops.size
+  claim every at, stop in stops {
+    result[2 * at] == Flow { direction: :off, reading: stop.off }
+      and result[2 * at + 1] == Flow { direction: :on, reading: stop.on }
+  }
+
+  var flows = List<Flow>()
+  for stop in stops {
+    flows.push(Flow { direction: :off, reading: stop.off })
+    flows.push(Flow { direction: :on, reading: stop.on })
+  }
+
+  flows
+}
+
+fn correct_stretch(stops: [Stop], start: Int, end: Int) -> List<Call>? {
+  proved require start >= 0 and end >= 0
+  claim if result is some(calls) {
+    could_happen(stops, start, calls) and arriving(calls, calls.size, start) == end
+  }
+
+  loads = try stretches.settle(flows_of(stops), start, end)
+  List.filled_by(stops.size, at => Call {
+    off: loads[2 * at] - loads[2 * at + 1],
+    on: loads[2 * at + 2] - loads[2 * at + 1],
+    load: loads[2 * at + 2],
+  })
+}
+
+// Returns the cheapest correction, where changing a count by n costs n * n times its weight.
+pub fn correct(stops: [Stop]) -> List<Call> {
+  claim if succeeds { is_correction(stops, result) }
+
+  // As many people get off as got on, and those who get off had got on at an earlier stop.
+  claim if succeeds { result.sum(call => call.on) == result.sum(call => call.off) }
+  claim if succeeds {
+    every at in 0..result.size {
+      result[..at + 1].sum(call => call.off) <= result[..at].sum(call => call.on)
+    }
+  }
+
+  var calls = List<Call>(), start = 0
+  for last, stop in stops {
+    invariant calls.size <= last and start >= 0 and start == arriving(calls, calls.size, 0)
+    invariant could_happen(stops[..calls.size], 0, calls)
+    invariant meets_head_counts(stops[..calls.size], calls)
+    invariant every at in calls.size..last { stops[at].head_count is none }
+    invariant if last == stops.size { calls.size == last and start == 0 }
+
+    // The last stretch runs to the end, where nobody is left aboard.
+    is_end = last == stops.size - 1
+    if stop.head_count is none and not is_end { continue }
+    end = stop.head_count else 0
+    if is_end and end > 0 { fail Contradiction { first: last, last } }
+
+    first = calls.size
+    calls.append(correct_stretch(stops[first..last + 1], start, end)
+      else fail Contradiction { first, last })
+    start = end
+  }
+
+  proof loads_add_up(stops, calls)
+  calls
+}
+
+proof fn loads_add_up(stops: [Stop], calls: [Call]) {
+  require could_happen(stops, 0, calls)
+  claim every at in 0..=calls.size {
+    arriving(calls, at, 0) == calls[..at].sum(call => call.on) - calls[..at].sum(call => call.off)
+  }
+}
