@@ -2,6 +2,8 @@
 import ./stretches { Flow }
 import ./trips { Reading, Stop }
 
+part proofs/balancing
+
 // The corrected counts at a stop, and the load as the boat leaves it.
 pub data Call { off: Int, on: Int, load: Int }
 
@@ -37,13 +39,20 @@ pub spec fn is_correction(stops: [Stop], calls: [Call]) -> Bool {
     and arriving(calls, calls.size, 0) == 0
 }
 
+pub spec fn can_be_corrected(stops: [Stop]) -> Bool {
+  any calls: List<Call> { is_correction(stops, calls) }
+}
+
+spec fn are_flows_of(stops: [Stop], flows: [Flow]) -> Bool {
+  flows.size == 2 * stops.size and every at, stop in stops {
+    flows[2 * at] == Flow { direction: :off, reading: stop.off }
+      and flows[2 * at + 1] == Flow { direction: :on, reading: stop.on }
+  }
+}
+
 // Returns each stop's departures and then its boardings.
 fn flows_of(stops: [Stop]) -> List<Flow> {
-  claim result.size == 2 * stops.size
-  claim every at, stop in stops {
-    result[2 * at] == Flow { direction: :off, reading: stop.off }
-      and result[2 * at + 1] == Flow { direction: :on, reading: stop.on }
-  }
+  claim are_flows_of(stops, result)
 
   var flows = List<Flow>()
   for stop in stops {
@@ -56,11 +65,12 @@ fn flows_of(stops: [Stop]) -> List<Flow> {
 
 fn correct_stretch(stops: [Stop], start: Int, end: Int) -> List<Call>? {
   proved require start >= 0 and end >= 0
-  claim if result is some(calls) {
-    could_happen(stops, start, calls) and arriving(calls, calls.size, start) == end
-  }
+  claim if result is some(calls) { goes_between(stops, start, end, calls) }
+  claim if can_go_between(stops, start, end) { result is not none }
 
-  loads = try stretches.settle(flows_of(stops), start, end)
+  flows = flows_of(stops)
+  proof flows_can_be_corrected(stops, start, end, flows)
+  loads = try stretches.settle(flows, start, end)
   List.filled_by(stops.size, at => Call {
     off: loads[2 * at] - loads[2 * at + 1],
     on: loads[2 * at + 2] - loads[2 * at + 1],
@@ -71,6 +81,7 @@ fn correct_stretch(stops: [Stop], start: Int, end: Int) -> List<Call>? {
 // Returns the cheapest correction, where changing a count by n costs n * n times its weight.
 pub fn correct(stops: [Stop]) -> List<Call> {
   claim if succeeds { is_correction(stops, result) }
+  claim if can_be_corrected(stops) { succeeds }
 
   // As many people get off as got on, and those who get off had got on at an earlier stop.
   claim if succeeds { result.sum(call => call.on) == result.sum(call => call.off) }
@@ -95,6 +106,7 @@ pub fn correct(stops: [Stop]) -> List<Call> {
     if is_end and end > 0 { fail Contradiction { first: last, last } }
 
     first = calls.size
+    proof stretch_can_be_corrected(stops, first, last, start, end)
     calls.append(correct_stretch(stops[first..last + 1], start, end)
       else fail Contradiction { first, last })
     start = end
@@ -102,11 +114,4 @@ pub fn correct(stops: [Stop]) -> List<Call> {
 
   proof loads_add_up(stops, calls)
   calls
-}
-
-proof fn loads_add_up(stops: [Stop], calls: [Call]) {
-  require could_happen(stops, 0, calls)
-  claim every at in 0..=calls.size {
-    arriving(calls, at, 0) == calls[..at].sum(call => call.on) - calls[..at].sum(call => call.off)
-  }
 }

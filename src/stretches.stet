@@ -5,6 +5,8 @@
 import ./shares { Taker }
 import ./trips { Reading }
 
+part proofs/stretches
+
 pub type Direction = off | on
 pub data Flow { direction: Direction, reading: Reading }
 
@@ -33,6 +35,13 @@ pub spec fn is_correction(flows: [Flow], start: Int, end: Int, loads: [Int]) -> 
   connects(flows, start, end, loads) and every load in loads { load >= 0 }
 }
 
+// Any list of loads, with no limit on its numbers.
+pub spec data Candidate { loads: List<Int> }
+
+pub spec fn can_be_corrected(flows: [Flow], start: Int, end: Int) -> Bool {
+  any candidate: Candidate { is_correction(flows, start, end, candidate.loads) }
+}
+
 // Returns what the flow can do to close a gap, which is positive if the load has to rise. A count
 // can grow by the whole gap, but can only shrink to 0.
 fn Flow.taker(self, gap: Int) -> Taker {
@@ -44,9 +53,12 @@ fn Flow.taker(self, gap: Int) -> Taker {
 // Returns the cheapest loads from `start` to `end`, even if some are negative.
 fn spread(flows: [Flow], start: Int, end: Int) -> List<Int>? {
   claim if result is some(loads) { connects(flows, start, end, loads) }
+  claim if can_be_corrected(flows, start, end) { result is not none }
 
   gap = end - start - flows.sum(flow => flow.change())
-  portions = try shares.split(gap.abs(), flows.map(flow => flow.taker(gap)))
+  takers = flows.map(flow => flow.taker(gap))
+  proof correction_needs_room(flows, start, end, gap, takers)
+  portions = try shares.split(gap.abs(), takers)
   var loads: List<Int> = [start]
   for at, flow in flows {
     invariant loads.size == at + 1 and loads[0] == start
@@ -67,6 +79,7 @@ fn spread(flows: [Flow], start: Int, end: Int) -> List<Int>? {
 pub fn settle(flows: [Flow], start: Int, end: Int) -> List<Int>? {
   proved require start >= 0 and end >= 0
   claim if result is some(loads) { is_correction(flows, start, end, loads) }
+  claim if can_be_corrected(flows, start, end) { result is not none }
 
   loads = try spread(flows, start, end)
   lowest = loads.find_min_by(load => load) else panic("the loads include the starting one")
@@ -74,6 +87,7 @@ pub fn settle(flows: [Flow], start: Int, end: Int) -> List<Int>? {
 
   // Costs are convex, so a cheapest correction has the boat empty where the load fell furthest.
   // That makes two shorter stretches.
+  proof halves_can_be_corrected(flows, start, end, loads, lowest)
   before = try settle(flows[..lowest], start, 0)
   after = try settle(flows[lowest..], 0, end)
   before + after[1..]

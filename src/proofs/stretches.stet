@@ -1,0 +1,77 @@
+// Why `settle` finds a correction whenever there is one.
+part of stretches
+
+pub proof fn is_witness(flows: [Flow], start: Int, end: Int, candidate: Candidate) {
+  require is_correction(flows, start, end, candidate.loads)
+  claim can_be_corrected(flows, start, end)
+}
+
+spec fn room(flow: Flow, gap: Int) -> Int {
+  if flow.reading.reliability == :exact { return 0 }
+  if (flow.direction == :on) == (gap > 0) { gap.abs() } else { flow.reading.count }
+}
+
+// Unless one flow has room for the whole gap, no correction moves the load by more than the room.
+proof fn moves_within_room(flows: [Flow], loads: [Int], gap: Int, takers: [Taker], done: Int) {
+  require 0 <= done <= flows.size and takers.size == flows.size and loads.size == flows.size + 1
+  require every at in 0..flows.size { allows(flows[at], loads[at], loads[at + 1]) }
+  require every at in 0..flows.size { takers[at].room == room(flows[at], gap) }
+
+  spec moved = loads[done] - loads[0] - flows[..done].sum(flow => flow.change())
+  claim takers[..done].sum(taker => taker.room)
+    >= min(gap.abs(), if gap > 0 { moved } else { -moved })
+
+  if done > 0 { moves_within_room(flows, loads, gap, takers, done - 1) }
+}
+
+proof fn correction_needs_room(flows: [Flow], start: Int, end: Int, gap: Int, takers: [Taker]) {
+  require gap == end - start - flows.sum(flow => flow.change()) and takers.size == flows.size
+  require every at in 0..flows.size { takers[at].room == room(flows[at], gap) }
+  claim if can_be_corrected(flows, start, end) { takers.sum(taker => taker.room) >= gap.abs() }
+
+  prove every candidate: Candidate {
+    if is_correction(flows, start, end, candidate.loads) {
+      takers.sum(taker => taker.room) >= gap.abs()
+    }
+  } by {
+    moves_within_room(flows, candidate.loads, gap, takers, flows.size)
+  }
+}
+
+// Raise `loads` until its lowest is 0, and at each point take the lesser of that and `other`. The
+// result is still a correction, and it's empty at `lowest`.
+proof fn empties_at_lowest(
+  flows: [Flow],
+  start: Int,
+  end: Int,
+  loads: [Int],
+  lowest: Int,
+  other: [Int],
+) {
+  require connects(flows, start, end, loads) and is_correction(flows, start, end, other)
+  require 0 <= lowest < loads.size and loads[lowest] < 0
+  require every load in loads { load >= loads[lowest] }
+  claim can_be_corrected(flows[..lowest], start, 0) and can_be_corrected(flows[lowest..], 0, end)
+
+  spec merged = range_list(0, loads.size).map(at => min(other[at], loads[at] - loads[lowest]))
+  prove is_correction(flows, start, end, merged) and merged[lowest] == 0
+  is_witness(flows[..lowest], start, 0, Candidate { loads: merged[..lowest + 1] })
+  is_witness(flows[lowest..], 0, end, Candidate { loads: merged[lowest..] })
+}
+
+proof fn halves_can_be_corrected(flows: [Flow], start: Int, end: Int, loads: [Int], lowest: Int) {
+  require connects(flows, start, end, loads)
+  require 0 <= lowest < loads.size and loads[lowest] < 0
+  require every load in loads { load >= loads[lowest] }
+  claim if can_be_corrected(flows, start, end) {
+    can_be_corrected(flows[..lowest], start, 0) and can_be_corrected(flows[lowest..], 0, end)
+  }
+
+  prove every candidate: Candidate {
+    if is_correction(flows, start, end, candidate.loads) {
+      can_be_corrected(flows[..lowest], start, 0) and can_be_corrected(flows[lowest..], 0, end)
+    }
+  } by {
+    empties_at_lowest(flows, start, end, loads, lowest, candidate.loads)
+  }
+}
