@@ -43,6 +43,22 @@ pub spec fn can_be_corrected(stops: [Stop]) -> Bool {
   any calls: List<Call> { is_correction(stops, calls) }
 }
 
+spec fn net_boardings(stops: [Stop]) -> Int { stops.sum(stop => stop.on.count - stop.off.count) }
+
+// The totals agree, nobody leaves who wasn't aboard, and the counts give each head count.
+pub spec fn is_consistent(stops: [Stop]) -> Bool {
+  net_boardings(stops) == 0 and every at, stop in stops {
+    stop.off.count <= net_boardings(stops[..at])
+      and (stop.head_count is none or stop.head_count == net_boardings(stops[..at + 1]))
+  }
+}
+
+pub spec fn is_untouched(stops: [Stop], calls: [Call]) -> Bool {
+  calls.size == stops.size and every at, stop in stops {
+    calls[at].off == stop.off.count and calls[at].on == stop.on.count
+  }
+}
+
 spec fn are_flows_of(stops: [Stop], flows: [Flow]) -> Bool {
   flows.size == 2 * stops.size and every at, stop in stops {
     flows[2 * at] == Flow { direction: :off, reading: stop.off }
@@ -67,9 +83,11 @@ fn correct_stretch(stops: [Stop], start: Int, end: Int) -> List<Call>? {
   proved require start >= 0 and end >= 0
   claim if result is some(calls) { goes_between(stops, start, end, calls) }
   claim if can_go_between(stops, start, end) { result is not none }
+  claim if adds_up(stops, start, end) { result is some(calls) and is_untouched(stops, calls) }
 
   flows = flows_of(stops)
   proof flows_can_be_corrected(stops, start, end, flows)
+  proof flows_are_consistent(stops, start, end, flows)
   loads = try stretches.settle(flows, start, end)
   List.filled_by(stops.size, at => Call {
     off: loads[2 * at] - loads[2 * at + 1],
@@ -82,6 +100,7 @@ fn correct_stretch(stops: [Stop], start: Int, end: Int) -> List<Call>? {
 pub fn correct(stops: [Stop]) -> List<Call> {
   claim if succeeds { is_correction(stops, result) }
   claim if can_be_corrected(stops) { succeeds }
+  claim if is_consistent(stops) { succeeds and is_untouched(stops, result) }
 
   // As many people get off as got on, and those who get off had got on at an earlier stop.
   claim if succeeds { result.sum(call => call.on) == result.sum(call => call.off) }
@@ -98,6 +117,7 @@ pub fn correct(stops: [Stop]) -> List<Call> {
     invariant meets_head_counts(stops[..calls.size], calls)
     invariant every at in calls.size..last { stops[at].head_count is none }
     invariant if last == stops.size { calls.size == last and start == 0 }
+    invariant if is_consistent(stops) { is_untouched(stops[..calls.size], calls) }
 
     // The last stretch runs to the end, where nobody is left aboard.
     is_end = last == stops.size - 1
@@ -107,6 +127,7 @@ pub fn correct(stops: [Stop]) -> List<Call> {
 
     first = calls.size
     proof stretch_can_be_corrected(stops, first, last, start, end)
+    proof stretch_adds_up(stops, first, last, start, end)
     calls.append(correct_stretch(stops[first..last + 1], start, end)
       else fail Contradiction { first, last })
     start = end

@@ -42,6 +42,17 @@ pub spec fn can_be_corrected(flows: [Flow], start: Int, end: Int) -> Bool {
   any candidate: Candidate { is_correction(flows, start, end, candidate.loads) }
 }
 
+// The counts lead from `start` to `end` as they are, and the load is never negative.
+pub spec fn is_consistent(flows: [Flow], start: Int, end: Int) -> Bool {
+  start + flows.sum(flow => flow.change()) == end
+    and every at in 0..=flows.size { start + flows[..at].sum(flow => flow.change()) >= 0 }
+}
+
+pub spec fn is_as_counted(flows: [Flow], loads: [Int]) -> Bool {
+  loads.size == flows.size + 1
+    and every at in 0..flows.size { loads[at + 1] == loads[at] + flows[at].change() }
+}
+
 // Returns what the flow can do to close a gap, which is positive if the load has to rise. A count
 // can grow by the whole gap, but can only shrink to 0.
 fn Flow.taker(self, gap: Int) -> Taker {
@@ -54,6 +65,9 @@ fn Flow.taker(self, gap: Int) -> Taker {
 fn spread(flows: [Flow], start: Int, end: Int) -> List<Int>? {
   claim if result is some(loads) { connects(flows, start, end, loads) }
   claim if can_be_corrected(flows, start, end) { result is not none }
+  claim if start + flows.sum(flow => flow.change()) == end {
+    result is some(loads) and is_as_counted(flows, loads)
+  }
 
   gap = end - start - flows.sum(flow => flow.change())
   takers = flows.map(flow => flow.taker(gap))
@@ -67,6 +81,7 @@ fn spread(flows: [Flow], start: Int, end: Int) -> List<Int>? {
         + flows[..at].sum(each => each.change())
         + if gap > 0 { portions[..at].sum() } else { -portions[..at].sum() }
     invariant every i in 0..at { allows(flows[i], loads[i], loads[i + 1]) }
+    invariant if gap == 0 { is_as_counted(flows[..at], loads) }
 
     adjustment = if gap > 0 { portions[at] } else { -portions[at] }
     loads.push(loads[at] + flow.change() + adjustment)
@@ -80,8 +95,12 @@ pub fn settle(flows: [Flow], start: Int, end: Int) -> List<Int>? {
   proved require start >= 0 and end >= 0
   claim if result is some(loads) { is_correction(flows, start, end, loads) }
   claim if can_be_corrected(flows, start, end) { result is not none }
+  claim if is_consistent(flows, start, end) {
+    result is some(loads) and is_as_counted(flows, loads)
+  }
 
   loads = try spread(flows, start, end)
+  proof counted_loads_are_totals(flows, loads)
   lowest = loads.find_min_by(load => load) else panic("the loads include the starting one")
   if loads[lowest] >= 0 { return loads }
 

@@ -74,3 +74,43 @@ proof fn stretch_can_be_corrected(stops: [Stop], first: Int, last: Int, start: I
     is_witness(stops[first..last + 1], start, end, Attempt { calls: calls[first..last + 1] })
   }
 }
+
+// The stretch's counts are consistent with its loads at both ends.
+spec fn adds_up(stops: [Stop], start: Int, end: Int) -> Bool {
+  start + net_boardings(stops) == end
+    and every at, stop in stops { stop.off.count <= start + net_boardings(stops[..at]) }
+}
+
+proof fn stretch_adds_up(stops: [Stop], first: Int, last: Int, start: Int, end: Int) {
+  require is_stretch(stops, first, last, start, end)
+  claim if is_consistent(stops) { adds_up(stops[first..last + 1], start, end) }
+
+  if not is_consistent(stops) { return }
+  spec stretch = stops[first..last + 1]
+  prove start == net_boardings(stops[..first]) and end == net_boardings(stops[..last + 1])
+  prove every at in 0..=stretch.size {
+    start + net_boardings(stretch[..at]) == net_boardings(stops[..first + at])
+  }
+}
+
+proof fn flows_total(stops: [Stop], flows: [Flow], done: Int) {
+  require are_flows_of(stops, flows) and 0 <= done <= stops.size
+  claim flows[..2 * done].sum(flow => flow.change()) == net_boardings(stops[..done])
+  claim if done < stops.size {
+    flows[..2 * done + 1].sum(flow => flow.change())
+      == net_boardings(stops[..done]) - stops[done].off.count
+  }
+
+  if done > 0 { flows_total(stops, flows, done - 1) }
+}
+
+proof fn flows_are_consistent(stops: [Stop], start: Int, end: Int, flows: [Flow]) {
+  require end >= 0 and are_flows_of(stops, flows)
+  claim if adds_up(stops, start, end) { stretches.is_consistent(flows, start, end) }
+
+  if not adds_up(stops, start, end) { return }
+  flows_total(stops, flows, stops.size)
+  prove every at in 0..=flows.size { start + flows[..at].sum(flow => flow.change()) >= 0 } by {
+    flows_total(stops, flows, at / 2)
+  }
+}

@@ -75,3 +75,11 @@ proof fn halves_can_be_corrected(flows: [Flow], start: Int, end: Int, loads: [In
     empties_at_lowest(flows, start, end, loads, lowest, candidate.loads)
   }
 }
+
+proof fn counted_loads_are_totals(flows: [Flow], loads: [Int]) {
+  claim if is_as_counted(flows, loads) {
+    every at in 0..=flows.size {
+      loads[at] == loads[0] + flows[..at].sum(flow => flow.change())
+    }
+  }
+}
