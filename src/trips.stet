@@ -12,6 +12,22 @@ pub type Kilometers = Distance where 0 <= it <= 40_000
 pub type Weight = Int where 1 <= it <= 100
 pub type Reliability = weighted(Weight) | exact
 
+pub Reliability is Shown, FromText {
+  misfit = "must be a whole number from 1 to 100, or the word exact"
+
+  fn text(self) -> Text {
+    match self {
+      :weighted(weight) => "{weight}"
+      :exact => "exact"
+    }
+  }
+
+  fn read(text: Str) -> Reliability? {
+    if text == "exact" { return :exact }
+    :weighted(try Weight.of(try text.to_int()))
+  }
+}
+
 // What one counter reported at one stop.
 pub data Reading { count: Count, reliability: Reliability }
 

@@ -1,0 +1,107 @@
+// Reads the two CSV files: the counters' reliabilities, and the counts.
+import csv
+import ./trips { Capacity, Count, Kilometers, Reading, Reliability, Stop, Trip }
+
+type Name = Text where not it.is_empty(), "can't be blank"
+
+pub data Counters { pier: Name, off_reliability: Reliability, on_reliability: Reliability }
+Counters is csv.Csv
+
+// A trip's rows come together, in the order of its stops. Only its last has no `km_to_next`, so a
+// file that's cut off partway through a trip is noticed.
+data Row {
+  trip: Name,
+  capacity: Capacity,
+  pier: Name,
+  off: Count,
+  on: Count,
+  head_count: Count?,
+  km_to_next: Kilometers?,
+}
+
+Row is csv.Csv
+
+pub table Problem | message: Str {
+  repeated_pier   | "this pier is listed twice"
+  unknown_pier    | "this pier isn't in the file of counters"
+  repeated_trip   | "this trip has already ended, at an earlier row with no km_to_next"
+  unfinished_trip | "this row has a km_to_next, but its trip has no next pier"
+  no_crossing     | "a trip's first row needs a km_to_next"
+  other_capacity  | "the capacity isn't the same as in the trip's first row"
+}
+
+pub data Invalid { line: Size, problem: Problem }
+
+Invalid is Shown {
+  fn text(self) -> Text { "line {@line}: {@problem.message}" }
+}
+
+pub data MissingColumn { name: Text }
+
+MissingColumn is Shown {
+  fn text(self) -> Text { "the header has no column named {@name}" }
+}
+
+// Returns each record with its line. The header is checked even if no rows follow it.
+fn read_rows<T: csv.Csv + Owned>(text: Str) -> List<(Size, T)> {
+  var reader = csv.named_reader(text, ','), rows = List<(Size, T)>()
+  reader.rename_columns(name => name.trim())
+  for name in csv.column_names<T>() {
+    if not reader.names.has(name) { fail MissingColumn { name } }
+  }
+
+  while reader.next() {
+    rows.push((reader.line, reader.decode<T>(csv.RecordOptions { trim_cells: true })))
+  }
+
+  rows
+}
+
+// Returns the counters at each pier, by its name.
+pub fn read_counters(text: Str) -> Map<Text, Counters> {
+  var piers = Map<Text, Counters>()
+  for (line, counters) in read_rows<Counters>(text) {
+    if piers.has(counters.pier) { fail Invalid { line, problem: :repeated_pier } }
+    piers[counters.pier] = counters
+  }
+
+  piers
+}
+
+// Builds a trip from its rows, of which only the last may lack a distance.
+fn trip_from(rows: [(Size, Row)], piers: Map<Text, Counters>) -> Trip {
+  (first_line, first) = rows[0]
+  if rows.size < 2 { fail Invalid { line: first_line, problem: :no_crossing } }
+
+  var stops = List<Stop>()
+  for (line, row) in rows {
+    if row.capacity != first.capacity { fail Invalid { line, problem: :other_capacity } }
+    counters = piers.get(row.pier) else fail Invalid { line, problem: :unknown_pier }
+    stops.push(Stop {
+      pier: row.pier,
+      off: Reading { count: row.off, reliability: counters.off_reliability },
+      on: Reading { count: row.on, reliability: counters.on_reliability },
+      head_count: row.head_count,
+    })
+  }
+
+  distances = rows.filter_map(((_, row)) => row.km_to_next)
+  Trip { name: first.trip, capacity: first.capacity, stops, distances }
+}
+
+pub fn read_trips(text: Str, piers: Map<Text, Counters>) -> List<Trip> {
+  rows = read_rows<Row>(text)
+  var found = List<Trip>(), names = Set<Text>(), first = 0
+  for at, (line, row) in rows {
+    if names.has(row.trip) { fail Invalid { line, problem: :repeated_trip } }
+    if row.km_to_next is none {
+      found.push(trip_from(rows[first..at + 1], piers))
+      names.add(row.trip)
+      first = at + 1
+    } else if at + 1 == rows.size or rows[at + 1].1.trip != row.trip {
+      fail Invalid { line, problem: :unfinished_trip }
+    }
+  }
+
+  found
+}

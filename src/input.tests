@@ -1,0 +1,98 @@
+const counters_header = "pier,off_reliability,on_reliability\n"
+const header = "trip,capacity,pier,off,on,head_count,km_to_next\n"
+
+fn piers() -> Map<Text, Counters> { read_counters("{counters_header}A,1,exact\nB,100,7\n") }
+
+fn read(rows: Str) -> List<Trip> { read_trips("{header}{rows}", piers()) }
+
+fn refusal(rows: Str) -> Text {
+  _ = read(rows) catch e { return "{e}" }
+  "accepted"
+}
+
+test "each cell reaches its place in the trip" {
+  expect read("t,90,A,1,20,19,2.125\nt,90,B,18,3,,\n") == [
+    Trip {
+      name: "t",
+      capacity: 90,
+      stops: [
+        Stop {
+          pier: "A",
+          off: Reading { count: 1, reliability: :weighted(1) },
+          on: Reading { count: 20, reliability: :exact },
+          head_count: 19,
+        },
+        Stop {
+          pier: "B",
+          off: Reading { count: 18, reliability: :weighted(100) },
+          on: Reading { count: 3, reliability: :weighted(7) },
+        },
+      ],
+      distances: [2.125],
+    },
+  ]
+}
+
+test "trips keep their order, and may call at a pier twice" {
+  found = read("z,9,A,0,1,,1\nz,9,B,0,0,,1\nz,9,A,1,0,,\na,8,B,0,1,,1\na,8,A,1,0,,")
+  expect found.map(trip => "{trip.name} {trip.stops.size}") == ["z 3", "a 2"]
+  expect read("").is_empty()
+}
+
+test "a spreadsheet's export is read, with its spaces and other columns" {
+  text = "\u{feff}note, pier,trip,capacity,on,off,km_to_next,head_count\r\n"
+    + "x, A ,t,9, 2,0,1, \r\n\r\n,B,t,9,0,2,,\r\n"
+  expect read_trips(text, piers()) == read("t,9,A,0,2,,1\nt,9,B,2,0,,\n")
+}
+
+test "rows that don't make a trip are refused" {
+  whole = "t,9,A,0,1,,1\nt,9,B,1,0,,\n"
+  expect read(whole + whole) fails Invalid { line: 4, problem: :repeated_trip }
+  expect read("t,9,A,0,1,,1\nt,9,B,1,0,,1\n") fails Invalid { line: 3, problem: :unfinished_trip }
+  expect read("u,9,A,0,1,,1\n{whole}") fails Invalid { line: 2, problem: :unfinished_trip }
+  expect read("{whole}u,9,A,0,1,,\n") fails Invalid { line: 4, problem: :no_crossing }
+  expect read("t,9,A,0,1,,1\nt,8,B,1,0,,\n") fails Invalid { line: 3, problem: :other_capacity }
+  expect read("t,9,A,0,1,,1\nt,9,C,1,0,,\n") fails Invalid { line: 3, problem: :unknown_pier }
+}
+
+test "a cell that's out of range is refused" {
+  (row, column) = each(
+    ("t,9,A,-1,1,,1", "off"),
+    ("t,9,A,0,1000001,,1", "on"),
+    ("t,9,A,0,,,1", "on"),
+    ("t,9,A,0,1.5,,1", "on"),
+    ("t,9,A,0,1,-1,1", "head_count"),
+    ("t,0,A,0,1,,1", "capacity"),
+    ("t,9,A,0,1,,-1", "km_to_next"),
+    ("t,9,A,0,1,,1.0005", "km_to_next"),
+    (" ,9,A,0,1,,1", "trip"),
+  )
+
+  expect refusal(row).contains("line 2") and refusal(row).contains(column)
+}
+
+test "a misspelled column can't drop the head counts" {
+  expect read_trips(header.replace("head_count", "heads"), piers()) fails MissingColumn {
+    name: "head_count",
+  }
+
+  expect read_trips("", piers()) fails MissingColumn { name: "trip" }
+}
+
+test "a pier has one pair of counters, each with a reliability" {
+  expect read_counters("{counters_header}A,1,1\nA,2,2") fails Invalid {
+    line: 3,
+    problem: :repeated_pier,
+  }
+
+  expect read_counters("{counters_header}A,1,{each("0", "101", "0.5", "")}") fails csv.RecordError {
+    line: 2,
+    ..,
+  }
+}
+
+test "damaged counts are read or refused, and never panic" (position: u16, byte: u8) {
+  var rows = copy "t,9,A,0,1,1,1.5\nt,9,B,1,0,,\nu,9,B,0,1,,2\nu,9,A,1,0,,\n".bytes
+  rows[Int(position) % rows.size] = byte
+  _ = refusal(rows.utf8_lossy())
+}
