@@ -7,8 +7,9 @@ part proofs/balancing
 // The corrected counts at a stop, and the load as the boat leaves it.
 pub data Call { off: Int, on: Int, load: Int }
 
-// No correction fits the stops from `first` to `last`, given the head counts around them.
-pub data Contradiction { first: Size, last: Size }
+pub type Contradiction =
+  | left_aboard(people: Int)               // The head count at the last stop isn't 0.
+  | exact_counts(first: Size, last: Size)  // These stops can't join the known loads around them.
 
 spec fn arriving(calls: [Call], at: Int, start: Int) -> Int {
   if at == 0 { start } else { calls[at - 1].load }
@@ -123,13 +124,15 @@ pub fn correct(stops: [Stop]) -> List<Call> {
     is_end = last == stops.size - 1
     if stop.head_count is none and not is_end { continue }
     end = stop.head_count else 0
-    if is_end and end > 0 { fail Contradiction { first: last, last } }
+    if is_end and end > 0 { fail Contradiction.left_aboard(end) }
 
     first = calls.size
     proof stretch_can_be_corrected(stops, first, last, start, end)
     proof stretch_adds_up(stops, first, last, start, end)
-    calls.append(correct_stretch(stops[first..last + 1], start, end)
-      else fail Contradiction { first, last })
+    calls.append(
+      correct_stretch(stops[first..last + 1], start, end)
+        else fail Contradiction.exact_counts(first, last)
+    )
     start = end
   }
 

@@ -34,7 +34,7 @@ test "a head count that exact counters rule out is a contradiction" {
   stops[1].on.reliability = :exact
   stops[2].on.reliability = :exact
   stops[2].head_count = 81
-  expect correct(stops) fails Contradiction { first: 1, last: 2 }
+  expect correct(stops) fails :exact_counts(1, 2)
 
   stops[2].head_count = 80
   expect loads(stops) == [50, 80, 80, 0]
@@ -43,7 +43,7 @@ test "a head count that exact counters rule out is a contradiction" {
 test "a head count at the last pier has to be 0" {
   var stops = stops_of([(0, 5), (4, 0)])
   stops[1].head_count = 1
-  expect correct(stops) fails Contradiction { first: 1, last: 1 }
+  expect correct(stops) fails :left_aboard(1)
 
   stops[1].head_count = 0
   expect correct(stops)[1].load == 0
@@ -116,7 +116,7 @@ fn model_least_cost(stops: [Stop]) -> Int? {
 
 fn expect_cheapest(stops: [Stop]) {
   least = model_least_cost(stops) else {
-    expect correct(stops) fails Contradiction { .. }
+    expect correct(stops) fails :left_aboard(_) | :exact_counts(_, _)
     return
   }
 

@@ -1,0 +1,68 @@
+// Writes the corrected counts, or the reason that a trip has none.
+import csv
+import ./balancing { Call, Contradiction }
+import ./trips { Trip }
+
+// These begin with the input's columns, so that the output can be read again.
+const columns: List<Text> = [
+  "trip", "capacity", "pier", "off", "on", "head_count", "km_to_next", "load", "off_change",
+  "on_change",
+]
+
+// The CSV of the trips that were corrected, and a sentence about each of the others.
+pub data Output { csv: Text, contradictions: List<Text> }
+
+fn write_trip(edit writer: csv.Writer, trip: Trip, calls: [Call]) {
+  for at, stop in trip.stops {
+    call = calls[at]
+    writer.write_row([
+      trip.name,
+      "{trip.capacity}",
+      stop.pier,
+      "{call.off}",
+      "{call.on}",
+      if stop.head_count is some(heads) { "{heads}" } else { "" },
+      if trip.distances.get(at) is some(km) { km.text().without_trailing_zeros() } else { "" },
+      "{call.load}",
+      "{call.off - stop.off.count}",
+      "{call.on - stop.on.count}",
+    ])
+  }
+}
+
+pub fn write(counted: [Trip]) -> Output {
+  var writer = csv.Writer.for_programs(',', line_ending: :lf), contradictions = List<Text>()
+  writer.write_row(columns)
+  for trip in counted {
+    calls = balancing.correct(trip.stops) catch contradiction {
+      contradictions.push("trip {trip.name} is contradictory: {explain(contradiction, trip)}")
+      continue
+    }
+
+    write_trip(edit writer, trip, calls)
+  }
+
+  Output { csv: writer.take_text(), contradictions }
+}
+
+// Describes the load at one end of a stretch, which is a head count unless the trip ends there.
+fn known_load(trip: Trip, at: Int) -> Text {
+  stop = trip.stops[at]
+  heads = stop.head_count else return "an empty boat at {stop.pier}"
+  "the head count of {heads} at {stop.pier}"
+}
+
+pub fn explain(contradiction: Contradiction, trip: Trip) -> Text {
+  match contradiction {
+    :left_aboard(people) => "a head count leaves {people} aboard after the last pier"
+    :exact_counts(first, last) => {
+      from = if first == 0 {
+        "an empty boat at {trip.stops[0].pier}"
+      } else {
+        known_load(trip, first - 1)
+      }
+
+      "the exact counts can't lead from {from} to {known_load(trip, last)}"
+    }
+  }
+}
