@@ -1,0 +1,76 @@
+// Works out what the older and the newer correction each say about a trip.
+import ./balancing { Contradiction }
+import ./older
+import ./trips { Capacity, Kilometers, Trip }
+
+pub type Percent = Int where 1 <= it <= 100
+
+pub table Crowding | label: Str {
+  comfortable      | "comfortable"
+  crowded          | "crowded"
+  over_capacity    | "over capacity"
+}
+
+// One correction's view of a trip. `loads` has the people aboard on each crossing.
+pub data Version { loads: List<Int>, busiest: Size, passenger_meters: i128, crowding: Crowding }
+  where busiest < loads.size
+
+pub type Outcome = corrected(Version) | contradictory(Contradiction)
+pub data Comparison { trip: Trip, before: Version, after: Outcome }
+
+pub fn Version.peak(self) -> Int { @loads[@busiest] }
+
+fn crowding(load: Int, capacity: Capacity, crowded_at: Percent) -> Crowding {
+  claim (result == :over_capacity) == (load > capacity)
+  claim (result == :comfortable) == (load * 100 < capacity * crowded_at)
+
+  if load > capacity { return :over_capacity }
+  if load >= (capacity * crowded_at).ceil_div(100) { :crowded } else { :comfortable }
+}
+
+// A negative load counts as it is, since that's what the older correction reports.
+fn passenger_meters(loads: [Int], distances: [Kilometers]) -> i128 {
+  require loads.size == distances.size
+
+  var total: i128 = 0
+  for at, load in loads { total += i128(load) * distances[at].units }
+  total
+}
+
+fn version(trip: Trip, take loads: List<Int>, busiest: Size, crowded_at: Percent) -> Version {
+  Version {
+    passenger_meters: passenger_meters(loads, trip.distances),
+    crowding: crowding(loads[busiest], trip.capacity, crowded_at),
+    loads,
+    busiest,
+  }
+}
+
+fn newer_outcome(trip: Trip, crowded_at: Percent) -> Outcome {
+  // No crossing is busier than the busiest, and no overloaded crossing goes unreported.
+  claim if result is :corrected(newer) {
+    every load in newer.loads {
+      0 <= load <= newer.peak() and (load <= trip.capacity or newer.crowding == :over_capacity)
+    }
+  }
+
+  calls = balancing.correct(trip.stops) catch contradiction { return :contradictory(contradiction) }
+  loads = calls[..trip.distances.size].map(call => call.load)
+  busiest = loads.find_max_by(load => load) else panic("a trip has a crossing")
+  :corrected(version(trip, loads, busiest, crowded_at))
+}
+
+pub fn compare(take trip: Trip, crowded_at: Percent) -> Comparison {
+  answer = older.correct(trip)
+  before = version(trip, answer.loads, answer.busiest, crowded_at)
+  after = newer_outcome(trip, crowded_at)
+  Comparison { trip, before, after }
+}
+
+// Returns the newer version if its crowding differs. A contradictory trip has none to compare.
+pub fn Comparison.crowding_change(self) -> read Version? {
+  claim (result is not none) == (@after is :corrected(newer) and newer.crowding != @before.crowding)
+
+  :corrected(after) = @after else return none
+  if after.crowding == @before.crowding { none } else { after }
+}

@@ -1,0 +1,40 @@
+import ./samples { trip_of }
+
+test "a boat is crowded from the threshold until it's more than full" {
+  expect crowding(-4, 100, 1) == :comfortable
+  expect crowding(79, 100, 80) == :comfortable and crowding(80, 100, 80) == :crowded
+  expect crowding(100, 100, 80) == :crowded and crowding(101, 100, 80) == :over_capacity
+
+  // 80% of 12 is 9.6 people.
+  expect crowding(9, 12, 80) == :comfortable and crowding(10, 12, 80) == :crowded
+}
+
+test "the two versions can differ in everything" {
+  var trip = trip_of([(0, 70), (10, 25), (40, 0)])
+  trip.distances[1] = 2.5
+  trip.stops[0].head_count = 70
+  compared = compare(trip, 80)
+  after = Version { loads: [70, 55], busiest: 0, passenger_meters: 207_500, crowding: :comfortable }
+  expect compared.before
+    == Version { loads: [70, 85], busiest: 1, passenger_meters: 282_500, crowding: :crowded }
+  expect compared.after == :corrected(after)
+  expect compared.crowding_change() is some(changed) and changed == after
+  expect compare(trip, 70).crowding_change() is none
+}
+
+test "both versions break a tie for the busiest crossing in the same way" {
+  compared = compare(trip_of([(0, 5), (0, 4), (3, 3), (9, 0)]), 80)
+  expect compared.before.busiest == 1 and compared.after == :corrected(compared.before)
+}
+
+test "a contradictory trip has no change of crowding" {
+  var trip = trip_of([(0, 200), (5, 0)])
+  trip.stops[1].head_count = 3
+  compared = compare(trip, 80)
+  expect compared.after == :contradictory(:left_aboard(3)) and compared.crowding_change() is none
+}
+
+test "passenger distance is exact, even if it's negative or beyond 64 bits" {
+  expect passenger_meters([3, -4], [0.001, 1]) == -3997
+  expect passenger_meters([1_000_000_000_000], [40_000]) == i128(40_000_000) * 1_000_000_000_000
+}
