@@ -1,11 +1,14 @@
 // ferry correct COUNTS COUNTERS
+// ferry compare COUNTS COUNTERS [--crowded-at PERCENT]
 //
 // Reads the files, runs the command and chooses the exit code.
 import cli
 import io
 import system
+import ./comparison { Comparison, Percent }
 import ./corrections
 import ./input
+import ./report
 import ./trips { Trip }
 
 // Corrects a ferry's passenger counts, so that boardings equal departures.
@@ -13,8 +16,15 @@ data Options { command: Command }
 
 type Command =
   | correct(counts: cli.File, counters: cli.File)  // print the corrected counts as CSV
+  // compare the old correction with the new
+  | compare(counts: cli.File, counters: cli.File, Compare)
+
+data Compare {
+  crowded_at: Percent = 80,  // a boat is crowded from this percentage of its capacity
+}
 
 Options is cli.Cli { command as "COMMAND" }
+Compare is cli.Cli { crowded_at as "--crowded-at PERCENT" }
 
 const exit_contradictory: u8 = 1
 const exit_bad_input: u8 = 2
@@ -51,9 +61,29 @@ fn correct(counted: [Trip]) -> u8 {
   if output.contradictions.is_empty() { 0 } else { exit_contradictory }
 }
 
+fn compare(counted: [Trip], crowded_at: Percent) -> u8 {
+  var comparisons = List<Comparison>()
+  for trip in counted {
+    compared = comparison.compare(trip, crowded_at) catch e {
+      message = "the older correction failed on trip {trip.name}: {e.reason}"
+      fail Failure { exit_code: exit_failed, message }
+    }
+
+    comparisons.push(compared)
+  }
+
+  print(report.write(comparisons, crowded_at))
+  if comparisons.any(compared => compared.after is :contradictory(_)) {
+    exit_contradictory
+  } else {
+    0
+  }
+}
+
 fn run(command: Command) -> u8 {
   match command {
     :correct(counts, counters) => correct(read_trips(counts, counters))
+    :compare(counts, counters, options) => compare(read_trips(counts, counters), options.crowded_at)
   }
 }
 

@@ -1,5 +1,6 @@
 // These tests run the real main on a simulated machine.
 import server/scenarios { CommandResult, run_command, start_command, write_file }
+import ./older
 
 const counters = """
   pier,off_reliability,on_reliability
@@ -98,5 +99,44 @@ test "output that's lost is a failure" with scenarios {
     process = start_command("correct counts counters")
     process.close_output()
     expect process.wait_for_exit(1m) == 3
+  })
+}
+
+const example_counts: [u8] = embed "../example/counts.csv"
+const example_counters: [u8] = embed "../example/counters.csv"
+const example_report: [u8] = embed "../example/comparison.txt"
+
+test "compare prints the example's report" with scenarios {
+  files: List<(Str, [u8])> = [("counts", example_counts), ("counters", example_counters)]
+  scenarios.run(main, autostart: false, files: files, () => {
+    expect run_command("compare counts counters")
+      == CommandResult { exit_code: 1, stdout: example_report.utf8_lossy() }
+  })
+}
+
+test "--crowded-at moves the threshold" with scenarios {
+  // The busiest crossing has 70 of 80 in the old version, and 60 in the new.
+  with_counts(uneven, () => {
+    usual = run_command("compare counts counters")
+    expect usual.exit_code == 0
+    expect usual.stdout.contains("80%): 1\n  t  crowded (70 of 80)  ->  comfortable (60 of 80)\n")
+    expect run_command("compare counts counters --crowded-at 75").stdout.contains("75%): 0\n")
+    expect run_command("compare counts counters --crowded-at 101").exit_code == 2
+  })
+}
+
+test "a file with no trips has an empty summary" with scenarios {
+  with_counts("", () => {
+    outcome = run_command("compare counts counters")
+    expect outcome.exit_code == 0 and outcome.stdout.starts_with("Totals for 0 balanced trips\n")
+  })
+}
+
+test "if the older correction goes wrong, there's no report" with scenarios {
+  older.LastPier.correct.answer_next(older.Answer { loads: [1], busiest: 0 })
+  stderr =
+    "ferry: the older correction failed on trip t: it didn't give one load for each crossing\n"
+  with_counts(uneven, () => {
+    expect run_command("compare counts counters") == CommandResult { exit_code: 3, stderr }
   })
 }

@@ -34,6 +34,10 @@ expect_exit 0 "$PROGRAM" correct counts counters
 expect_text out 't,60,A,0,46,,2,46,0,-4'
 expect_text out 't,60,B,46,0,,,0,2,0'
 
+expect_exit 0 "$PROGRAM" compare counts counters
+expect_text out 'Old:  busiest A - B with 50, crowded, 100 passenger-km'
+expect_text out 't  crowded (50 of 60)  ->  comfortable (46 of 60)'
+
 expect_exit 2 "$PROGRAM" correct missing counters
 expect_text err 'no such file or folder'
 

@@ -1,0 +1,118 @@
+// Writes the comparison for people to read: each trip, and then a summary.
+import printf
+import unicode
+import ./comparison { Comparison, Percent, Version }
+import ./corrections
+import ./trips { Trip }
+
+fn kilometers(meters: i128) -> Text {
+  sign = if meters < 0 { "-" } else { "" }
+  fraction = Int(meters.abs() % 1000).zero_pad(3)
+  "{sign}{meters.abs() / 1000}.{fraction}".without_trailing_zeros().with_commas()
+}
+
+fn signed(change: Int) -> Text {
+  if change > 0 { "+{change.with_commas()}" } else { change.with_commas() }
+}
+
+fn crossing_name(trip: Trip, at: Int) -> Text {
+  "{trip.stops[at].pier} - {trip.stops[at + 1].pier}"
+}
+
+fn indented(rows: [List<Text>], alignments: [unicode.Align] = []) -> Text {
+  unicode.format_table(rows, alignments).lines().map(line => "  {line.trim_end()}\n").join("")
+}
+
+fn crossings_table(compared: Comparison) -> Text {
+  trip = compared.trip
+  var rows: List<List<Text>> = [["Crossing", "km", "Old load", "New load", "Change", "Head count"]]
+  for at, old_load in compared.before.loads {
+    var row: List<Text> = [
+      crossing_name(trip, at),
+      kilometers(trip.distances[at].units),
+      old_load.with_commas(),
+    ]
+    match compared.after {
+      :corrected(after) =>
+        row.append([after.loads[at].with_commas(), signed(after.loads[at] - old_load)])
+      :contradictory(_) => row.append(["?", "?"])
+    }
+
+    if trip.stops[at].head_count is some(heads) { row.push(heads.with_commas()) }
+    rows.push(row)
+  }
+
+  indented(rows, [:left, :right, :right, :right, :right, :right])
+}
+
+fn findings(trip: Trip, version: Version) -> Text {
+  busiest = "{crossing_name(trip, version.busiest)} with {version.peak().with_commas()}"
+  "busiest {busiest}, {version.crowding.label}, {kilometers(version.passenger_meters)} passenger-km"
+}
+
+fn trip_section(compared: Comparison) -> Text {
+  trip = compared.trip
+  newer = match compared.after {
+    :corrected(after) => findings(trip, after)
+    :contradictory(reason) => "contradictory, as {corrections.explain(reason, trip)}"
+  }
+
+  "Trip {printf.replace_control_chars(trip.name)}, capacity {trip.capacity.with_commas()}\n"
+    + crossings_table(compared)
+    + indented([["Old:", findings(trip, compared.before)], ["New:", newer]])
+}
+
+// The totals leave out contradictory trips, so that both versions cover the same ones.
+fn totals(comparisons: [Comparison]) -> Text {
+  var balanced = 0, moved = 0, negative = 0, old_meters: i128 = 0, new_meters: i128 = 0
+  for compared in comparisons {
+    :corrected(after) = compared.after else continue
+    balanced += 1
+    old_meters += compared.before.passenger_meters
+    new_meters += after.passenger_meters
+    if after.busiest != compared.before.busiest { moved += 1 }
+    if compared.before.loads.any(load => load < 0) { negative += 1 }
+  }
+
+  "Totals for {balanced.with_noun("balanced trip")}\n" + indented(
+    [
+      ["Old passenger-km", kilometers(old_meters)],
+      ["New passenger-km", kilometers(new_meters)],
+      ["Trips whose busiest crossing moves", moved.with_commas()],
+      ["Trips with a negative old load", negative.with_commas()],
+    ],
+    [:left, :right],
+  )
+}
+
+fn crowding_of(version: Version, trip: Trip) -> Text {
+  "{version.crowding.label} ({version.peak().with_commas()} of {trip.capacity.with_commas()})"
+}
+
+fn listed(title: Str, rows: [List<Text>]) -> Text {
+  "{title}: {rows.size.with_commas()}\n{indented(rows)}"
+}
+
+fn summary(comparisons: [Comparison], crowded_at: Percent) -> List<Text> {
+  var changes = List<List<Text>>(), contradictions = List<List<Text>>()
+  for compared in comparisons {
+    trip = compared.trip
+    if compared.crowding_change() is some(after) {
+      changes.push([trip.name, crowding_of(compared.before, trip), "->", crowding_of(after, trip)])
+    }
+
+    if compared.after is :contradictory(reason) {
+      contradictions.push([trip.name, corrections.explain(reason, trip)])
+    }
+  }
+
+  [
+    totals(comparisons),
+    listed("Trips whose crowding status changes (crowded from {crowded_at}%)", changes),
+    listed("Contradictory trips", contradictions),
+  ]
+}
+
+pub fn write(comparisons: [Comparison], crowded_at: Percent) -> Text {
+  (comparisons.map(trip_section) + summary(comparisons, crowded_at)).join("\n")
+}

@@ -1,0 +1,39 @@
+import ./balancing
+import ./samples { trip_of }
+import ./trips { Count }
+
+expect kilometers(0) == "0" and kilometers(10_000) == "10" and kilometers(1_234_050) == "1,234.05"
+expect kilometers(-500) == "-0.5" and kilometers(-123_456_000) == "-123,456"
+
+test "a name can't add lines or colors to the report" {
+  var trip = trip_of([(0, 90), (10, 0)])
+  plain = write([comparison.compare(trip, 80)], 80)
+  trip.name = "a\n\u{1b}[31m"
+  trip.stops[0].pier = "b\n\u{1b}[31m"
+  text = write([comparison.compare(trip, 80)], 80)
+  expect text.lines().size == plain.lines().size and not text.contains("\u{1b}")
+}
+
+// The sample boat holds 100, so a load is also a percentage.
+fn model_status(loads: [Int]) -> Int {
+  Int(loads.any(load => load >= 80)) + Int(loads.any(load => load > 100))
+}
+
+type Busy = Count where it <= 130
+
+test "just the trips whose crowding changes are listed" (drawn: List<(Busy, Busy, Busy, Busy)>) {
+  var comparisons = List<Comparison>(), expected = List<Text>()
+  for at, (first_on, off, on, last_off) in drawn {
+    var trip = trip_of([(0, first_on), (off, on), (last_off, 0)])
+    trip.name = "T{at}"
+    new_loads = balancing.correct(trip.stops).map(call => call.load)
+    if model_status([first_on, first_on - off + on]) != model_status(new_loads) {
+      expected.push(trip.name)
+    }
+
+    comparisons.push(comparison.compare(trip, 80))
+  }
+
+  lines = write(comparisons, 80).lines().filter(line => line.contains("->"))
+  expect lines.map(line => "{line.trim().cut(' ').0}") == expected
+}
