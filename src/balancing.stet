@@ -113,6 +113,7 @@ pub fn correct(stops: [Stop]) -> List<Call> {
 
   var calls = List<Call>(), start = 0
   for last, stop in stops {
+    // The calls so far correct the stretches that have ended, and leave `start` people aboard.
     invariant calls.size <= last and start >= 0 and start == arriving(calls, calls.size, 0)
     invariant could_happen(stops[..calls.size], 0, calls)
     invariant meets_head_counts(stops[..calls.size], calls)

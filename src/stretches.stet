@@ -75,7 +75,6 @@ fn spread(flows: [Flow], start: Int, end: Int) -> List<Int>? {
   portions = try shares.split(gap.abs(), takers)
   var loads: List<Int> = [start]
   for at, flow in flows {
-    invariant loads.size == at + 1 and loads[0] == start
     invariant loads[at]
       == start
         + flows[..at].sum(each => each.change())

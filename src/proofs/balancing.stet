@@ -33,12 +33,6 @@ spec fn loads_of(start: Int, calls: [Call]) -> [Int] {
 proof fn calls_correct_flows(stops: [Stop], start: Int, end: Int, flows: [Flow], calls: [Call]) {
   require start >= 0 and are_flows_of(stops, flows) and goes_between(stops, start, end, calls)
   claim stretches.is_correction(flows, start, end, loads_of(start, calls))
-
-  spec loads = loads_of(start, calls)
-  prove every at in 0..flows.size { stretches.allows(flows[at], loads[at], loads[at + 1]) } by {
-    prove flows[2 * (at / 2)].reading == stops[at / 2].off
-    prove flows[2 * (at / 2) + 1].reading == stops[at / 2].on
-  }
 }
 
 proof fn flows_can_be_corrected(stops: [Stop], start: Int, end: Int, flows: [Flow]) {
@@ -84,13 +78,6 @@ spec fn adds_up(stops: [Stop], start: Int, end: Int) -> Bool {
 proof fn stretch_adds_up(stops: [Stop], first: Int, last: Int, start: Int, end: Int) {
   require is_stretch(stops, first, last, start, end)
   claim if is_consistent(stops) { adds_up(stops[first..last + 1], start, end) }
-
-  if not is_consistent(stops) { return }
-  spec stretch = stops[first..last + 1]
-  prove start == net_boardings(stops[..first]) and end == net_boardings(stops[..last + 1])
-  prove every at in 0..=stretch.size {
-    start + net_boardings(stretch[..at]) == net_boardings(stops[..first + at])
-  }
 }
 
 proof fn flows_total(stops: [Stop], flows: [Flow], done: Int) {
