@@ -20,9 +20,24 @@ pub data Comparison { trip: Trip, before: Version, after: Outcome }
 
 pub fn Version.peak(self) -> Int { @loads[@busiest] }
 
+spec fn is_crowding(status: Crowding, load: Int, capacity: Int, crowded_at: Int) -> Bool {
+  (status == :over_capacity) == (load > capacity)
+    and (status == :comfortable) == (load * 100 < capacity * crowded_at)
+}
+
+spec fn meters_traveled(loads: [Int], distances: [Kilometers]) -> Int {
+  range_list(0, min(loads.size, distances.size)).sum(at => loads[at] * distances[at].units)
+}
+
+// The version's passenger distance and status follow from its loads, at this threshold.
+pub spec fn describes(version: Version, trip: Trip, crowded_at: Percent) -> Bool {
+  version.loads.size == trip.distances.size
+    and version.passenger_meters == meters_traveled(version.loads, trip.distances)
+    and is_crowding(version.crowding, version.loads[version.busiest], trip.capacity, crowded_at)
+}
+
 fn crowding(load: Int, capacity: Capacity, crowded_at: Percent) -> Crowding {
-  claim (result == :over_capacity) == (load > capacity)
-  claim (result == :comfortable) == (load * 100 < capacity * crowded_at)
+  claim is_crowding(result, load, capacity, crowded_at)
 
   if load > capacity { return :over_capacity }
   if load >= (capacity * crowded_at).ceil_div(100) { :crowded } else { :comfortable }
@@ -31,6 +46,7 @@ fn crowding(load: Int, capacity: Capacity, crowded_at: Percent) -> Crowding {
 // A negative load counts as it is, since that's what the older correction reports.
 fn passenger_meters(loads: [Int], distances: [Kilometers]) -> i128 {
   require loads.size == distances.size
+  claim result == meters_traveled(loads, distances)
 
   var total: i128 = 0
   for at, load in loads { total += i128(load) * distances[at].units }
@@ -47,13 +63,6 @@ fn version(trip: Trip, take loads: List<Int>, busiest: Size, crowded_at: Percent
 }
 
 fn newer_outcome(trip: Trip, crowded_at: Percent) -> Outcome {
-  // No crossing is busier than the busiest, and no overloaded crossing goes unreported.
-  claim if result is :corrected(newer) {
-    every load in newer.loads {
-      0 <= load <= newer.peak() and (load <= trip.capacity or newer.crowding == :over_capacity)
-    }
-  }
-
   calls = balancing.correct(trip.stops) catch contradiction { return :contradictory(contradiction) }
   loads = calls[..trip.distances.size].map(call => call.load)
   busiest = loads.find_max_by(load => load) else panic("a trip has a crossing")
@@ -61,6 +70,43 @@ fn newer_outcome(trip: Trip, crowded_at: Percent) -> Outcome {
 }
 
 pub fn compare(take trip: Trip, crowded_at: Percent) -> Comparison {
+  claim if succeeds { result.trip == old trip }
+
+  // The old version has the older correction's answer, and only that correction can fail.
+  claim if succeeds {
+    any older.correct(asked) returned given {
+      asked == result.trip
+        and given.loads == result.before.loads
+        and given.busiest == result.before.busiest
+    }
+  }
+
+  claim if fails { older.correct failed _ }
+
+  // The new version has the correction's loads, unless the trip has no correction.
+  claim if succeeds {
+    (result.after is :corrected(_)) == balancing.can_be_corrected(result.trip.stops)
+  }
+
+  claim if succeeds and result.after is :corrected(newer) {
+    every at, load in newer.loads { load == balancing.correct(result.trip.stops)[at].load }
+  }
+
+  // Both versions are judged at the threshold that was given.
+  claim if succeeds { describes(result.before, result.trip, crowded_at) }
+  claim if succeeds and result.after is :corrected(newer) {
+    describes(newer, result.trip, crowded_at)
+  }
+
+  // No crossing is busier than the busiest, and no overloaded crossing goes unreported.
+  claim if succeeds and result.after is :corrected(newer) {
+    every at, load in newer.loads {
+      0 <= load <= newer.peak()
+        and (at >= newer.busiest or load < newer.peak())
+        and (load <= result.trip.capacity or newer.crowding == :over_capacity)
+    }
+  }
+
   answer = older.correct(trip)
   before = version(trip, answer.loads, answer.busiest, crowded_at)
   after = newer_outcome(trip, crowded_at)

@@ -22,6 +22,21 @@ test "the two versions can differ in everything" {
   expect compare(trip, 70).crowding_change() is none
 }
 
+test "the threshold moves each version's status" {
+  // The old version's busiest crossing has 90 of 100, and the new one's has 60.
+  trip = trip_of([(0, 90), (30, 0)])
+  (crowded_at, before, after) = each(
+    (60, Crowding.crowded, Crowding.crowded),
+    (61, :crowded, :comfortable),
+    (90, :crowded, :comfortable),
+    (91, :comfortable, :comfortable),
+  )
+
+  compared = compare(trip, crowded_at)
+  expect compared.before.crowding == before
+  expect compared.after is :corrected(newer) and newer.crowding == after
+}
+
 test "both versions break a tie for the busiest crossing in the same way" {
   compared = compare(trip_of([(0, 5), (0, 4), (3, 3), (9, 0)]), 80)
   expect compared.before.busiest == 1 and compared.after == :corrected(compared.before)

@@ -121,6 +121,7 @@ test "--crowded-at moves the threshold" with scenarios {
     expect usual.exit_code == 0
     expect usual.stdout.contains("80%): 1\n  t  crowded (70 of 80)  ->  comfortable (60 of 80)\n")
     expect run_command("compare counts counters --crowded-at 75").stdout.contains("75%): 0\n")
+    expect run_command("compare counts counters --crowded-at 88").stdout.contains("88%): 0\n")
     expect run_command("compare counts counters --crowded-at 101").exit_code == 2
   })
 }

@@ -14,6 +14,14 @@ pub data Failure { reason: Text }
 pub fn correct(trip: Trip) -> Answer {
   claim if succeeds { result.loads.size == trip.distances.size }
 
+  // Python is given the trip's counts as they were read, and its answer is passed on unchanged.
+  claim before LastPier.correct(on, off) {
+    on == trip.stops.map(stop => Int(stop.on.count))
+      and off == trip.stops.map(stop => Int(stop.off.count))
+  }
+
+  claim if succeeds { last LastPier.correct returned given and given == result }
+
   boardings = trip.stops.map(stop => Int(stop.on.count))
   departures = trip.stops.map(stop => Int(stop.off.count))
   answer = LastPier.correct(boardings, departures) catch e { fail Failure { reason: e.message } }
