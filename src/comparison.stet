@@ -116,6 +116,7 @@ pub fn compare(take trip: Trip, crowded_at: Percent) -> Comparison {
 // Returns the newer version if its crowding differs. A contradictory trip has none to compare.
 pub fn Comparison.crowding_change(self) -> read Version? {
   claim (result is not none) == (@after is :corrected(newer) and newer.crowding != @before.crowding)
+  claim if result is some(changed) { @after is :corrected(newer) and changed == newer }
 
   :corrected(after) = @after else return none
   if after.crowding == @before.crowding { none } else { after }

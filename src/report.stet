@@ -3,6 +3,7 @@ import printf
 import unicode
 import ./comparison { Comparison, Percent, Version }
 import ./corrections
+import ./summary { Totals }
 import ./trips { Trip }
 
 fn kilometers(meters: i128) -> Text {
@@ -62,24 +63,13 @@ fn trip_section(compared: Comparison) -> Text {
     + indented([["Old:", findings(trip, compared.before)], ["New:", newer]])
 }
 
-// The totals leave out contradictory trips, so that both versions cover the same ones.
-fn totals(comparisons: [Comparison]) -> Text {
-  var balanced = 0, moved = 0, negative = 0, old_meters: i128 = 0, new_meters: i128 = 0
-  for compared in comparisons {
-    :corrected(after) = compared.after else continue
-    balanced += 1
-    old_meters += compared.before.passenger_meters
-    new_meters += after.passenger_meters
-    if after.busiest != compared.before.busiest { moved += 1 }
-    if compared.before.loads.any(load => load < 0) { negative += 1 }
-  }
-
-  "Totals for {balanced.with_noun("balanced trip")}\n" + indented(
+fn totals_table(totals: Totals) -> Text {
+  "Totals for {totals.balanced.with_noun("balanced trip")}\n" + indented(
     [
-      ["Old passenger-km", kilometers(old_meters)],
-      ["New passenger-km", kilometers(new_meters)],
-      ["Trips whose busiest crossing moves", moved.with_commas()],
-      ["Trips with a negative old load", negative.with_commas()],
+      ["Old passenger-km", kilometers(totals.old_meters)],
+      ["New passenger-km", kilometers(totals.new_meters)],
+      ["Trips whose busiest crossing moves", totals.busiest_moves.with_commas()],
+      ["Trips with a negative old load", totals.negative_old_load.with_commas()],
     ],
     [:left, :right],
   )
@@ -93,7 +83,7 @@ fn listed(title: Str, rows: [List<Text>]) -> Text {
   "{title}: {rows.size.with_commas()}\n{indented(rows)}"
 }
 
-fn summary(comparisons: [Comparison], crowded_at: Percent) -> List<Text> {
+fn closing_sections(comparisons: [Comparison], crowded_at: Percent) -> List<Text> {
   var changes = List<List<Text>>(), contradictions = List<List<Text>>()
   for compared in comparisons {
     trip = compared.trip
@@ -107,12 +97,12 @@ fn summary(comparisons: [Comparison], crowded_at: Percent) -> List<Text> {
   }
 
   [
-    totals(comparisons),
+    totals_table(summary.totals(comparisons)),
     listed("Trips whose crowding status changes (crowded from {crowded_at}%)", changes),
     listed("Contradictory trips", contradictions),
   ]
 }
 
 pub fn write(comparisons: [Comparison], crowded_at: Percent) -> Text {
-  (comparisons.map(trip_section) + summary(comparisons, crowded_at)).join("\n")
+  (comparisons.map(trip_section) + closing_sections(comparisons, crowded_at)).join("\n")
 }
