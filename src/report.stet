@@ -83,23 +83,45 @@ fn listed(title: Str, rows: [List<Text>]) -> Text {
   "{title}: {rows.size.with_commas()}\n{indented(rows)}"
 }
 
-fn closing_sections(comparisons: [Comparison], crowded_at: Percent) -> List<Text> {
-  var changes = List<List<Text>>(), contradictions = List<List<Text>>()
-  for compared in comparisons {
-    trip = compared.trip
-    if compared.crowding_change() is some(after) {
-      changes.push([trip.name, crowding_of(compared.before, trip), "->", crowding_of(after, trip)])
-    }
+fn crowding_change_rows(comparisons: [Comparison]) -> List<List<Text>> {
+  // Each trip whose status changes has a row that begins with its name, in order, and no other
+  // does.
+  claim result.map(row => row.first())
+    == comparisons
+      .filter(each => each.after is :corrected(newer) and newer.crowding != each.before.crowding)
+      .map(each => some(each.trip.name))
 
-    if compared.after is :contradictory(reason) {
-      contradictions.push([trip.name, corrections.explain(reason, trip)])
-    }
+  var rows = List<List<Text>>()
+  for compared in comparisons {
+    after = compared.crowding_change() else continue
+    trip = compared.trip
+    rows.push([trip.name, crowding_of(compared.before, trip), "->", crowding_of(after, trip)])
   }
 
+  rows
+}
+
+fn contradiction_rows(comparisons: [Comparison]) -> List<List<Text>> {
+  claim result.map(row => row.first())
+    == comparisons.filter(each => each.after is :contradictory(_)).map(each => some(each.trip.name))
+
+  var rows = List<List<Text>>()
+  for compared in comparisons {
+    :contradictory(reason) = compared.after else continue
+    rows.push([compared.trip.name, corrections.explain(reason, compared.trip)])
+  }
+
+  rows
+}
+
+fn closing_sections(comparisons: [Comparison], crowded_at: Percent) -> List<Text> {
   [
     totals_table(summary.totals(comparisons)),
-    listed("Trips whose crowding status changes (crowded from {crowded_at}%)", changes),
-    listed("Contradictory trips", contradictions),
+    listed(
+      "Trips whose crowding status changes (crowded from {crowded_at}%)",
+      crowding_change_rows(comparisons),
+    ),
+    listed("Contradictory trips", contradiction_rows(comparisons)),
   ]
 }
 
