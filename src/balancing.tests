@@ -1,4 +1,5 @@
 import random
+import ./model
 import ./samples { stops_of }
 import ./trips { Count, Reliability }
 
@@ -20,6 +21,15 @@ test "people who board at a pier can't cover for those who leave there" {
 test "nobody gets off at the first pier, or stays on after the last" {
   expect correct(stops_of([(3, 10), (10, 4)]))
     == [Call { off: 0, on: 10, load: 10 }, Call { off: 10, on: 0, load: 0 }]
+}
+
+test "a tie goes to the later counter, on both sides of an empty boat" {
+  // One too many gets off at the second stop, and then one too many gets on.
+  expect correct(stops_of([(0, 10), (11, 6), (5, 0)])) == [
+    Call { off: 0, on: 10, load: 10 },
+    Call { off: 10, on: 6, load: 6 },
+    Call { off: 6, on: 0, load: 0 },
+  ]
 }
 
 test "a head count is matched, even if the counters agree with each other" {
@@ -71,62 +81,13 @@ table Trust | reliability: Reliability {
   exact     | :exact
 }
 
-// Returns none if the counter can't be corrected to that number.
-fn model_cost(reading: Reading, people: Int) -> Int? {
-  match reading.reliability {
-    :weighted(weight) => weight * (people - reading.count).pow(2)
-    :exact => if people == reading.count { 0 } else { none }
-  }
-}
-
-// Tries every number of people at one counter. `costs` has the least cost of reaching each load.
-fn model_step(costs: [Int?], reading: Reading, sign: Int) -> List<Int?> {
-  List.filled_by(costs.size, after => {
-    var options = List<Int>()
-    for before, so_far in costs {
-      people = sign * (after - before)
-      if people >= 0 and so_far is some(cost) and model_cost(reading, people) is some(extra) {
-        options.push(cost + extra)
-      }
-    }
-
-    options.min()
-  })
-}
-
-// Returns the cost of the cheapest correction, or none if there isn't any.
-fn model_least_cost(stops: [Stop]) -> Int? {
-  most_aboard = stops.sum(stop => stop.on.count + stop.off.count + (stop.head_count else 0))
-  var costs = List<Int?>()
-  for load in 0..=most_aboard {
-    costs.push(if load == 0 { 0 } else { none })
-  }
-
-  for stop in stops {
-    costs = model_step(model_step(costs, stop.off, -1), stop.on, 1)
-    if stop.head_count is some(heads) {
-      for load in 0..costs.size {
-        if load != heads { costs[load] = none }
-      }
-    }
-  }
-
-  costs[0]
-}
-
+// This compares every count, so it checks who takes a tie as well as the cost.
 fn expect_cheapest(stops: [Stop]) {
-  least = model_least_cost(stops) else {
+  if model.correction(stops) is some(calls) {
+    expect correct(stops) == calls
+  } else {
     expect correct(stops) fails :left_aboard(_) | :exact_counts(_, _)
-    return
   }
-
-  var cost = 0
-  for at, call in correct(stops) {
-    cost += model_cost(stops[at].off, call.off) else panic("an exact count was changed")
-    cost += model_cost(stops[at].on, call.on) else panic("an exact count was changed")
-  }
-
-  expect cost == least
 }
 
 test "no other correction is cheaper" (trip: SmallTrip) {
@@ -148,6 +109,17 @@ test "no other correction of a long stretch is cheaper" (seed: u64) {
   }
 
   expect_cheapest(stops)
+}
+
+// Equally reliable counters tie most often. This tries every such trip of three stops.
+test "a tie goes to the later counter, in every small trip" {
+  for number in 0..3.pow(6) {
+    counts = List.filled_by(6, at => Count(number / 3.pow(at) % 3))
+    var stops = stops_of([(counts[0], counts[1]), (counts[2], counts[3]), (counts[4], counts[5])])
+    expect_cheapest(stops)
+    stops[1].head_count = 1
+    expect_cheapest(stops)
+  }
 }
 
 test "counts of real journeys are left untouched" (journeys: List<(Few, Few, u8)>, counted: Few) {
