@@ -1,6 +1,9 @@
 // These tests run the real main on a simulated machine.
+import random
 import server/scenarios { CommandResult, run_command, start_command, write_file }
+import ./expected
 import ./older
+import ./trips { Kilometers, Reading, Reliability, Stop }
 
 const counters = """
   pier,off_reliability,on_reliability
@@ -139,5 +142,49 @@ test "if the older correction goes wrong, there's no report" with scenarios {
     "ferry: the older correction failed on trip t: it didn't give one load for each crossing\n"
   with_counts(uneven, () => {
     expect run_command("compare counts counters") == CommandResult { exit_code: 3, stderr }
+  })
+}
+
+// These are the piers in `counters`.
+table Pier | label: Str | off: Reliability | on: Reliability {
+  a        | "A"        | :weighted(1)     | :weighted(2)
+  b        | "B"        | :weighted(1)     | :weighted(1)
+  c        | "C"        | :weighted(2)     | :weighted(1)
+  gate     | "Gate"     | :exact           | :exact
+}
+
+const distances: List<Kilometers> = [0, 0.125, 1, 2.5]
+
+// The numbers are small, so that ties, empty boats and head counts of 0 are common.
+fn random_trip(edit rng: random.Rng, take name: Text) -> Trip {
+  var stops = List<Stop>()
+  for _ in 0..2 + rng.below(4) {
+    pier = Pier.all[rng.below(Pier.all.size)]
+    stops.push(Stop {
+      pier: pier.label,
+      off: Reading { count: rng.below(5), reliability: pier.off },
+      on: Reading { count: rng.below(6), reliability: pier.on },
+      head_count: if rng.below(5) == 0 { rng.below(4) } else { none },
+    })
+  }
+
+  lengths = List.filled_by(stops.size - 1, _ => distances[rng.below(distances.size)])
+  Trip { name, capacity: 1 + rng.below(8), stops, distances: lengths }
+}
+
+test "both commands print what a plain model does" (seed: u64) with scenarios {
+  var rng = random.new(seed)
+  counted = List.filled_by(1 + rng.below(10), at => random_trip(edit rng, "T{at}"))
+  crowded_at = 1 + rng.below(100)
+  stdout = "{corrected_header}\n{expected.corrected_rows(counted)}"
+  stderr = expected.warnings(counted)
+  exit_code: u8 = if stderr.is_empty() { 0 } else { 1 }
+  with_counts(expected.counted_rows(counted), () => {
+    expect run_command("correct counts counters") == CommandResult { exit_code, stdout, stderr }
+
+    compared = run_command("compare counts counters --crowded-at {crowded_at}")
+    expect compared.exit_code == exit_code and compared.stderr == ""
+    expect compared.stdout.lines().map(line => line.words().list().join(" "))
+      == expected.report(counted, crowded_at)
   })
 }

@@ -14,6 +14,16 @@ test "a name can't add lines or colors to the report" {
   expect text.lines().size == plain.lines().size and not text.contains("\u{1b}")
 }
 
+test "a head count of 0 is shown, and a missing one is blank" {
+  var trip = trip_of([(0, 4), (4, 3), (3, 0)])
+  trip.stops[0].head_count = 0
+  expect crossings_table(comparison.compare(trip, 80)).lines() == [
+    "  Crossing  km  Old load  New load  Change  Head count",
+    "  P0 - P1    1         4         0      -4           0",
+    "  P1 - P2    1         3         3       0",
+  ]
+}
+
 // The sample boat holds 100, so a load is also a percentage.
 fn model_status(loads: [Int]) -> Int {
   Int(loads.any(load => load >= 80)) + Int(loads.any(load => load > 100))

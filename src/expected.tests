@@ -1,0 +1,141 @@
+// What the two commands should print for small trips, worked out from README.md and NOTES.md.
+import ./balancing
+import ./corrections
+import ./model
+import ./trips { Trip }
+
+// Returns a cell that's blank if there's no value.
+fn cell<T: Shown>(value: T?) -> Text {
+  if value is some(shown) { "{shown}" } else { "" }
+}
+
+fn km(meters: Int) -> Text { "{F64(meters) / 1000.0}" }
+
+// The reasons have a claim and tests of their own, so these are the program's words.
+fn reason(trip: Trip) -> Text {
+  _ = balancing.correct(trip.stops) catch e { return corrections.explain(e, trip) }
+  "no reason"
+}
+
+fn row(trip: Trip, at: Int, off: Int, on: Int) -> Text {
+  stop = trip.stops[at]
+  distance = cell(trip.distances.get(at).map(each => km(each.units)))
+  "{trip.name},{trip.capacity},{stop.pier},{off},{on},{cell(stop.head_count)},{distance}"
+}
+
+// Returns the rows of a file of counts.
+pub fn counted_rows(counted: [Trip]) -> Text {
+  var text = ""
+  for trip in counted {
+    for at, stop in trip.stops { text.add("{row(trip, at, stop.off.count, stop.on.count)}\n") }
+  }
+
+  text
+}
+
+pub fn corrected_rows(counted: [Trip]) -> Text {
+  var text = ""
+  for trip in counted {
+    for at, call in model.correction(trip.stops) else [] {
+      stop = trip.stops[at]
+      changes = "{call.off - stop.off.count},{call.on - stop.on.count}"
+      text.add("{row(trip, at, call.off, call.on)},{call.load},{changes}\n")
+    }
+  }
+
+  text
+}
+
+pub fn warnings(counted: [Trip]) -> Text {
+  counted
+    .filter(trip => model.correction(trip.stops) is none)
+    .map(trip => "ferry: trip {trip.name} is contradictory: {reason(trip)}\n")
+    .join("")
+}
+
+data View { loads: List<Int>, peak: Int, busiest: Int, status: Text, meters: Int }
+
+fn view(trip: Trip, take loads: List<Int>, crowded_at: Int) -> View {
+  peak = loads.max() else panic("a trip has a crossing")
+  var status = "comfortable", meters = 0
+  if peak * 100 >= trip.capacity * crowded_at { status = "crowded" }
+  if peak > trip.capacity { status = "over capacity" }
+  for at, load in loads { meters += load * trip.distances[at].units }
+  View { peak, busiest: loads.find(peak) else panic("the peak is a load"), status, meters, loads }
+}
+
+fn old_view(trip: Trip, crowded_at: Int) -> View {
+  loads = List.filled_by(trip.distances.size, at => {
+    trip.stops[..at + 1].sum(stop => stop.on.count - stop.off.count)
+  })
+
+  view(trip, loads, crowded_at)
+}
+
+fn new_view(trip: Trip, crowded_at: Int) -> View? {
+  calls = try model.correction(trip.stops)
+  view(trip, calls[..calls.size - 1].map(call => call.load), crowded_at)
+}
+
+fn crossing(trip: Trip, at: Int) -> Text { "{trip.stops[at].pier} - {trip.stops[at + 1].pier}" }
+
+fn findings(trip: Trip, seen: View) -> Text {
+  "busiest {crossing(trip, seen.busiest)} with {seen.peak}, {seen.status},"
+    + " {km(seen.meters)} passenger-km"
+}
+
+fn section(trip: Trip, before: View, after: View?) -> List<Text> {
+  var lines: List<Text> = [
+    "Trip {trip.name}, capacity {trip.capacity}",
+    "Crossing km Old load New load Change Head count",
+  ]
+  for at, load in before.loads {
+    var newer = "? ?"
+    if after is some(seen) {
+      change = seen.loads[at] - load
+      newer = "{seen.loads[at]} {if change > 0 { "+" } else { "" }}{change}"
+    }
+
+    heads = cell(trip.stops[at].head_count)
+    lines.push("{crossing(trip, at)} {km(trip.distances[at].units)} {load} {newer} {heads}".trim())
+  }
+
+  verdict = if after is some(seen) {
+    findings(trip, seen)
+  } else {
+    "contradictory, as {reason(trip)}"
+  }
+
+  lines + ["Old: {findings(trip, before)}", "New: {verdict}", ""]
+}
+
+// Returns the report's lines, with no indentation and one space between columns.
+pub fn report(counted: [Trip], crowded_at: Int) -> List<Text> {
+  var lines = List<Text>(), changes = List<Text>(), contradictory = List<Text>()
+  var pairs = List<(View, View)>()
+  for trip in counted {
+    (before, after) = (old_view(trip, crowded_at), new_view(trip, crowded_at))
+    lines += section(trip, before, after)
+    newer = after else {
+      contradictory.push("{trip.name} {reason(trip)}")
+      continue
+    }
+
+    pairs.push((before, newer))
+    if before.status != newer.status {
+      from = "{before.status} ({before.peak} of {trip.capacity})"
+      changes.push("{trip.name} {from} -> {newer.status} ({newer.peak} of {trip.capacity})")
+    }
+  }
+
+  lines += [
+    "Totals for {pairs.size} balanced {if pairs.size == 1 { "trip" } else { "trips" }}",
+    "Old passenger-km {km(pairs.sum(pair => pair.0.meters))}",
+    "New passenger-km {km(pairs.sum(pair => pair.1.meters))}",
+    "Trips whose busiest crossing moves {pairs.count(pair => pair.0.busiest != pair.1.busiest)}",
+    "Trips with a negative old load {pairs.count(pair => (pair.0.loads.min() else 0) < 0)}",
+    "",
+    "Trips whose crowding status changes (crowded from {crowded_at}%): {changes.size}",
+  ]
+  lines + changes + ["", "Contradictory trips: {contradictory.size}"] + contradictory
+}
