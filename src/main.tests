@@ -1,4 +1,5 @@
 // These tests run the real main on a simulated machine.
+import glue
 import random
 import server/scenarios { CommandResult, run_command, start_command, write_file }
 import ./expected
@@ -99,7 +100,7 @@ test "bad input names its file, and nothing is printed" with scenarios {
 
 test "output that's lost is a failure" with scenarios {
   with_counts(uneven, () => {
-    process = start_command("correct counts counters")
+    process = start_command("{each("correct", "compare")} counts counters")
     process.close_output()
     expect process.wait_for_exit(1m) == 3
   })
@@ -137,9 +138,23 @@ test "a file with no trips has an empty summary" with scenarios {
 }
 
 test "if the older correction goes wrong, there's no report" with scenarios {
-  older.LastPier.correct.answer_next(older.Answer { loads: [1], busiest: 0 })
-  stderr =
-    "ferry: the older correction failed on trip t: it didn't give one load for each crossing\n"
+  (loads, busiest, reason): (List<Int>, Int, Str) = each(
+    ([1], 0, "it didn't give one load for each crossing"),
+    ([], 0, "it didn't give one load for each crossing"),
+    ([1, 2], 2, "its busiest crossing isn't one of the trip's"),
+    ([1, 2], -1, "its busiest crossing isn't one of the trip's"),
+  )
+
+  older.LastPier.correct.answer_next(older.Answer { loads, busiest })
+  stderr = "ferry: the older correction failed on trip t: {reason}\n"
+  with_counts(uneven, () => {
+    expect run_command("compare counts counters") == CommandResult { exit_code: 3, stderr }
+  })
+}
+
+test "if the older correction raises an exception, there's no report" with scenarios {
+  older.LastPier.correct.answer_next(glue.LibraryError { message: "ValueError: no" })
+  stderr = "ferry: the older correction failed on trip t: ValueError: no\n"
   with_counts(uneven, () => {
     expect run_command("compare counts counters") == CommandResult { exit_code: 3, stderr }
   })

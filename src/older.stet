@@ -3,7 +3,8 @@ import glue
 import ./trips { Trip }
 
 // The load on each crossing, which may be negative, and the position of the busiest crossing.
-pub data Answer { loads: List<Int>, busiest: Size } where busiest < loads.size
+// `correct` checks the position, since an answer from Python that broke a `where` would panic.
+pub data Answer { loads: List<Int>, busiest: Int }
 
 pub port LastPier {
   correct(boardings: [Int], departures: [Int]) readonly -> Answer fails glue.LibraryError
@@ -13,6 +14,7 @@ pub data Failure { reason: Text }
 
 pub fn correct(trip: Trip) -> Answer {
   claim if succeeds { result.loads.size == trip.distances.size }
+  claim if succeeds { 0 <= result.busiest < result.loads.size }
 
   // Python is given the trip's counts as they were read, and its answer is passed on unchanged.
   claim before LastPier.correct(on, off) {
@@ -27,6 +29,10 @@ pub fn correct(trip: Trip) -> Answer {
   answer = LastPier.correct(boardings, departures) catch e { fail Failure { reason: e.message } }
   if answer.loads.size != trip.distances.size {
     fail Failure { reason: "it didn't give one load for each crossing" }
+  }
+
+  if not (0 <= answer.busiest < answer.loads.size) {
+    fail Failure { reason: "its busiest crossing isn't one of the trip's" }
   }
 
   answer
