@@ -5,7 +5,7 @@
 import ./shares { Taker }
 import ./trips { Reading }
 
-part proofs/stretches
+part proofs/stretches, proofs/cheapest_stretch
 
 pub type Direction = off | on
 pub data Flow { direction: Direction, reading: Reading }
@@ -42,6 +42,32 @@ pub spec fn can_be_corrected(flows: [Flow], start: Int, end: Int) -> Bool {
   any candidate: Candidate { is_correction(flows, start, end, candidate.loads) }
 }
 
+pub spec fn flow_cost(flow: Flow, rise: Int) -> Int {
+  trips.cost_of(flow.reading, if flow.direction == :on { rise } else { -rise })
+}
+
+pub spec fn cost(flows: [Flow], loads: [Int]) -> Int {
+  if flows.size == 0 or loads.size != flows.size + 1 { return 0 }
+  last = flows.size - 1
+  cost(flows[..last], loads[..last + 1]) + flow_cost(flows[last], loads[last + 1] - loads[last])
+}
+
+// No correction costs less than these loads.
+pub spec fn is_cheapest(flows: [Flow], start: Int, end: Int, loads: [Int]) -> Bool {
+  every other: Candidate {
+    if is_correction(flows, start, end, other.loads) {
+      cost(flows, loads) <= cost(flows, other.loads)
+    }
+  }
+}
+
+// The same, even among loads that go negative.
+spec fn is_cheapest_connection(flows: [Flow], start: Int, end: Int, loads: [Int]) -> Bool {
+  every other: Candidate {
+    if connects(flows, start, end, other.loads) { cost(flows, loads) <= cost(flows, other.loads) }
+  }
+}
+
 // The counts lead from `start` to `end` as they are, and the load is never negative.
 pub spec fn is_consistent(flows: [Flow], start: Int, end: Int) -> Bool {
   start + flows.sum(flow => flow.change()) == end
@@ -64,6 +90,7 @@ fn Flow.taker(self, gap: Int) -> Taker {
 // Returns the cheapest loads from `start` to `end`, even if some are negative.
 fn spread(flows: [Flow], start: Int, end: Int) -> List<Int>? {
   claim if result is some(loads) { connects(flows, start, end, loads) }
+  claim if result is some(loads) { is_cheapest_connection(flows, start, end, loads) }
   claim if can_be_corrected(flows, start, end) { result is not none }
   claim if start + flows.sum(flow => flow.change()) == end {
     result is some(loads) and is_as_counted(flows, loads)
@@ -80,12 +107,17 @@ fn spread(flows: [Flow], start: Int, end: Int) -> List<Int>? {
         + flows[..at].sum(each => each.change())
         + if gap > 0 { portions[..at].sum() } else { -portions[..at].sum() }
     invariant every i in 0..at { allows(flows[i], loads[i], loads[i + 1]) }
+    invariant every i in 0..at {
+      loads[i + 1] - loads[i] == flows[i].change() + toward(gap, portions[i])
+    }
+
     invariant if gap == 0 { is_as_counted(flows[..at], loads) }
 
     adjustment = if gap > 0 { portions[at] } else { -portions[at] }
     loads.push(loads[at] + flow.change() + adjustment)
   }
 
+  proof sharing_is_cheapest(flows, start, end, gap, takers, portions, loads)
   loads
 }
 
@@ -93,6 +125,7 @@ fn spread(flows: [Flow], start: Int, end: Int) -> List<Int>? {
 pub fn settle(flows: [Flow], start: Int, end: Int) -> List<Int>? {
   proved require start >= 0 and end >= 0
   claim if result is some(loads) { is_correction(flows, start, end, loads) }
+  claim if result is some(loads) { is_cheapest(flows, start, end, loads) }
   claim if can_be_corrected(flows, start, end) { result is not none }
   claim if is_consistent(flows, start, end) {
     result is some(loads) and is_as_counted(flows, loads)
@@ -108,5 +141,6 @@ pub fn settle(flows: [Flow], start: Int, end: Int) -> List<Int>? {
   proof halves_can_be_corrected(flows, start, end, loads, lowest)
   before = try settle(flows[..lowest], start, 0)
   after = try settle(flows[lowest..], 0, end)
+  proof halves_are_cheapest(flows, start, end, loads, lowest, before, after)
   before + after[1..]
 }

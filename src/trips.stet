@@ -31,6 +31,12 @@ pub Reliability is Shown, FromText {
 // What one counter reported at one stop.
 pub data Reading { count: Count, reliability: Reliability }
 
+// What it costs to correct a reading to `people`. An exact one can't be changed, so it has no cost.
+pub spec fn cost_of(reading: Reading, people: Int) -> Int {
+  :weighted(weight) = reading.reliability else return 0
+  weight * (people - reading.count) * (people - reading.count)
+}
+
 // People get off before others get on. A head count is taken after both, as the boat leaves.
 pub data Stop { pier: Text, off: Reading, on: Reading, head_count: Count? = none }
 
