@@ -2,7 +2,7 @@
 import ./stretches { Flow }
 import ./trips { Reading, Stop }
 
-part proofs/balancing
+part proofs/balancing, proofs/cheapest_trip
 
 // The corrected counts at a stop, and the load as the boat leaves it.
 pub data Call { off: Int, on: Int, load: Int }
@@ -44,6 +44,21 @@ pub spec fn can_be_corrected(stops: [Stop]) -> Bool {
   any calls: List<Call> { is_correction(stops, calls) }
 }
 
+// Adds up the cost of the change at every counter.
+spec fn cost(stops: [Stop], calls: [Call]) -> Int {
+  if stops.size == 0 or calls.size != stops.size { return 0 }
+  last = stops.size - 1
+  cost(stops[..last], calls[..last])
+    + trips.cost_of(stops[last].off, calls[last].off)
+    + trips.cost_of(stops[last].on, calls[last].on)
+}
+
+spec fn is_cheapest(stops: [Stop], calls: [Call]) -> Bool {
+  every other: List<Call> {
+    if is_correction(stops, other) { cost(stops, calls) <= cost(stops, other) }
+  }
+}
+
 spec fn net_boardings(stops: [Stop]) -> Int { stops.sum(stop => stop.on.count - stop.off.count) }
 
 // The totals agree, nobody leaves who wasn't aboard, and the counts give each head count.
@@ -83,6 +98,7 @@ fn flows_of(stops: [Stop]) -> List<Flow> {
 fn correct_stretch(stops: [Stop], start: Int, end: Int) -> List<Call>? {
   proved require start >= 0 and end >= 0
   claim if result is some(calls) { goes_between(stops, start, end, calls) }
+  claim if result is some(calls) { is_cheapest_between(stops, start, end, calls) }
   claim if can_go_between(stops, start, end) { result is not none }
   claim if adds_up(stops, start, end) { result is some(calls) and is_untouched(stops, calls) }
 
@@ -90,16 +106,20 @@ fn correct_stretch(stops: [Stop], start: Int, end: Int) -> List<Call>? {
   proof flows_can_be_corrected(stops, start, end, flows)
   proof flows_are_consistent(stops, start, end, flows)
   loads = try stretches.settle(flows, start, end)
-  List.filled_by(stops.size, at => Call {
+  calls = List.filled_by(stops.size, at => Call {
     off: loads[2 * at] - loads[2 * at + 1],
     on: loads[2 * at + 2] - loads[2 * at + 1],
     load: loads[2 * at + 2],
   })
+
+  proof calls_are_cheapest(stops, start, end, flows, loads, calls)
+  calls
 }
 
 // Returns the cheapest correction, where changing a count by n costs n * n times its weight.
 pub fn correct(stops: [Stop]) -> List<Call> {
   claim if succeeds { is_correction(stops, result) }
+  claim if succeeds { is_cheapest(stops, result) }
   claim if can_be_corrected(stops) { succeeds }
   claim if is_consistent(stops) { succeeds and is_untouched(stops, result) }
 
@@ -119,6 +139,10 @@ pub fn correct(stops: [Stop]) -> List<Call> {
     invariant meets_head_counts(stops[..calls.size], calls)
     invariant every at in calls.size..last { stops[at].head_count is none }
     invariant if last == stops.size { calls.size == last and start == 0 }
+    invariant is_cheapest_so_far(stops, calls)
+    invariant calls.size == 0
+      or calls.size == stops.size
+      or stops[calls.size - 1].head_count == start
     invariant if is_consistent(stops) { is_untouched(stops[..calls.size], calls) }
 
     // The last stretch runs to the end, where nobody is left aboard.
@@ -130,10 +154,10 @@ pub fn correct(stops: [Stop]) -> List<Call> {
     first = calls.size
     proof stretch_can_be_corrected(stops, first, last, start, end)
     proof stretch_adds_up(stops, first, last, start, end)
-    calls.append(
-      correct_stretch(stops[first..last + 1], start, end)
-        else fail Contradiction.exact_counts(first, last)
-    )
+    stretch = correct_stretch(stops[first..last + 1], start, end)
+      else fail Contradiction.exact_counts(first, last)
+    proof stays_cheapest(stops, last, start, end, calls, stretch)
+    calls.append(stretch)
     start = end
   }
 

@@ -1,0 +1,110 @@
+// Why the cheapest stretches make the cheapest trip. Every correction has the same loads at the
+// head counts, so it can't gain in one stretch by paying more in another.
+part of balancing
+
+spec fn is_cheapest_between(stops: [Stop], start: Int, end: Int, calls: [Call]) -> Bool {
+  every other: Attempt {
+    if goes_between(stops, start, end, other.calls) {
+      cost(stops, calls) <= cost(stops, other.calls)
+    }
+  }
+}
+
+// No correction of the trip is cheaper over the stops that these calls cover.
+spec fn is_cheapest_so_far(stops: [Stop], calls: [Call]) -> Bool {
+  calls.size <= stops.size and every other: List<Call> {
+    if is_correction(stops, other) {
+      cost(stops[..calls.size], calls) <= cost(stops[..calls.size], other[..calls.size])
+    }
+  }
+}
+
+spec fn are_calls_of(loads: [Int], calls: [Call]) -> Bool {
+  loads.size == 2 * calls.size + 1 and every at, call in calls {
+    call.off == loads[2 * at] - loads[2 * at + 1]
+      and call.on == loads[2 * at + 2] - loads[2 * at + 1]
+  }
+}
+
+proof fn costs_agree(stops: [Stop], flows: [Flow], loads: [Int], calls: [Call]) {
+  require are_flows_of(stops, flows) and are_calls_of(loads, calls) and calls.size == stops.size
+  claim cost(stops, calls) == stretches.cost(flows, loads)
+
+  if stops.size == 0 { return }
+  spec last = stops.size - 1
+  costs_agree(stops[..last], flows[..2 * last], loads[..2 * last + 1], calls[..last])
+  prove stretches.cost(flows[..2 * last + 1], loads[..2 * last + 2])
+    == stretches.cost(flows[..2 * last], loads[..2 * last + 1])
+      + trips.cost_of(stops[last].off, calls[last].off)
+}
+
+proof fn calls_are_cheapest(
+  stops: [Stop],
+  start: Int,
+  end: Int,
+  flows: [Flow],
+  loads: [Int],
+  calls: [Call],
+) {
+  require start >= 0
+    and are_flows_of(stops, flows)
+    and are_calls_of(loads, calls)
+    and calls.size == stops.size
+  require stretches.is_cheapest(flows, start, end, loads)
+  claim is_cheapest_between(stops, start, end, calls)
+
+  costs_agree(stops, flows, loads, calls)
+  prove every other: Attempt {
+    if goes_between(stops, start, end, other.calls) {
+      cost(stops, calls) <= cost(stops, other.calls)
+    }
+  } by {
+    calls_correct_flows(stops, start, end, flows, other.calls)
+    costs_agree(stops, flows, loads_of(start, other.calls), other.calls)
+    stretches.is_no_dearer(flows, start, end, loads, stretches.Candidate {
+      loads: loads_of(start, other.calls),
+    })
+  }
+}
+
+proof fn cost_splits(stops: [Stop], calls: [Call], at: Int) {
+  require calls.size == stops.size and 0 <= at <= stops.size
+  claim cost(stops, calls) == cost(stops[..at], calls[..at]) + cost(stops[at..], calls[at..])
+
+  if at < stops.size {
+    cost_splits(stops[..stops.size - 1], calls[..stops.size - 1], at)
+  }
+}
+
+proof fn is_no_dearer(stops: [Stop], start: Int, end: Int, calls: [Call], other: Attempt) {
+  require is_cheapest_between(stops, start, end, calls)
+    and goes_between(stops, start, end, other.calls)
+  claim cost(stops, calls) <= cost(stops, other.calls)
+}
+
+proof fn stays_cheapest(
+  stops: [Stop],
+  last: Int,
+  start: Int,
+  end: Int,
+  calls: [Call],
+  stretch: [Call],
+) {
+  require is_stretch(stops, calls.size, last, start, end) and calls.size + stretch.size == last + 1
+  require is_cheapest_so_far(stops, calls)
+  require is_cheapest_between(stops[calls.size..last + 1], start, end, stretch)
+  claim is_cheapest_so_far(stops, calls + stretch)
+
+  spec first = calls.size
+  cost_splits(stops[..last + 1], calls + stretch, first)
+  prove every other: List<Call> {
+    if is_correction(stops, other) {
+      cost(stops[..last + 1], calls + stretch) <= cost(stops[..last + 1], other[..last + 1])
+    }
+  } by {
+    cost_splits(stops[..last + 1], other[..last + 1], first)
+    is_no_dearer(stops[first..last + 1], start, end, stretch, Attempt {
+      calls: other[first..last + 1],
+    })
+  }
+}
