@@ -118,6 +118,7 @@ fn correct_stretch(stops: [Stop], start: Int, end: Int) -> List<Call>? {
 
 // Returns the cheapest correction, where changing a count by n costs n * n times its weight.
 pub fn correct(stops: [Stop]) -> List<Call> {
+  claim terminates
   claim if succeeds { is_correction(stops, result) }
   claim if succeeds { is_cheapest(stops, result) }
   claim if can_be_corrected(stops) { succeeds }

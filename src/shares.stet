@@ -27,6 +27,8 @@ fn clearing_price(people: Int, takers: [Taker]) -> Size {
 
   var low: Size = 0, high: Size = 1
   while total_at(takers, high) < people {
+    decreases Int.max_value() - high
+
     low = high
     high *= 2
   }

@@ -131,6 +131,8 @@ pub fn settle(flows: [Flow], start: Int, end: Int) -> List<Int>? {
     result is some(loads) and is_as_counted(flows, loads)
   }
 
+  decreases flows.size
+
   loads = try spread(flows, start, end)
   proof counted_loads_are_totals(flows, loads)
   lowest = loads.find_min_by(load => load) else panic("the loads include the starting one")
