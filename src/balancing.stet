@@ -44,6 +44,21 @@ pub spec fn can_be_corrected(stops: [Stop]) -> Bool {
   any calls: List<Call> { is_correction(stops, calls) }
 }
 
+// The contradiction is real. If it names stops, they run from one known load to the next.
+spec fn is_reason(stops: [Stop], reason: Contradiction) -> Bool {
+  match reason {
+    :left_aboard(people) => people > 0 and stops.last() is some(stop) and stop.head_count == people
+    :exact_counts(first, last) => {
+      if first > last or last >= stops.size { return false }
+      start = if first == 0 { 0 } else { stops[first - 1].head_count else 0 }
+      end = stops[last].head_count else 0
+      is_stretch(stops, first, last, start, end)
+        and (every at in first..last { stops[at].head_count is none })
+        and not can_go_between(stops[first..last + 1], start, end)
+    }
+  }
+}
+
 // Adds up the cost of the change at every counter.
 spec fn cost(stops: [Stop], calls: [Call]) -> Int {
   if stops.size == 0 or calls.size != stops.size { return 0 }
@@ -122,6 +137,7 @@ pub fn correct(stops: [Stop]) -> List<Call> {
   claim if succeeds { is_correction(stops, result) }
   claim if succeeds { is_cheapest(stops, result) }
   claim if can_be_corrected(stops) { succeeds }
+  claim if fails Contradiction(reason) { is_reason(stops, reason) }
   claim if is_consistent(stops) { succeeds and is_untouched(stops, result) }
 
   // As many people get off as got on, and those who get off had got on at an earlier stop.

@@ -59,6 +59,26 @@ test "a head count at the last pier has to be 0" {
   expect correct(stops)[1].load == 0
 }
 
+test "of several contradictions, the first is reported" {
+  var stops = stops_of([(0, 5), (0, 5), (0, 5), (15, 0)])
+  for edit stop in stops {
+    stop.on.reliability = :exact
+    stop.head_count = 100
+  }
+
+  stops[1].head_count = 200
+  expect correct(stops) fails :exact_counts(0, 0)
+
+  stops[0].head_count = 5
+  expect correct(stops) fails :exact_counts(1, 1)
+
+  stops[1].head_count = none
+  expect correct(stops) fails :exact_counts(1, 2)
+
+  stops[2].head_count = 15
+  expect correct(stops) fails :left_aboard(100)
+}
+
 type Few = Int where 0 <= it <= 6
 
 data SmallStop {
