@@ -121,6 +121,21 @@ fn spread(flows: [Flow], start: Int, end: Int) -> List<Int>? {
   loads
 }
 
+// Returns where the load is lowest. Of several such places it chooses the nearest to the middle, or
+// a boat that's one short at every pier would be split one pier at a time.
+fn lowest_point(loads: [Int]) -> Size {
+  proved require loads.size > 0
+  claim result < loads.size and every load in loads { load >= loads[result] }
+
+  middle = loads.size / 2
+  var lowest: Size = 0
+  for at, load in loads {
+    if (load, (at - middle).abs()) < (loads[lowest], (lowest - middle).abs()) { lowest = at }
+  }
+
+  lowest
+}
+
 // Returns the cheapest correction, or none if there isn't any.
 pub fn settle(flows: [Flow], start: Int, end: Int) -> List<Int>? {
   proved require start >= 0 and end >= 0
@@ -135,7 +150,7 @@ pub fn settle(flows: [Flow], start: Int, end: Int) -> List<Int>? {
 
   loads = try spread(flows, start, end)
   proof counted_loads_are_totals(flows, loads)
-  lowest = loads.find_min_by(load => load) else panic("the loads include the starting one")
+  lowest = lowest_point(loads)
   if loads[lowest] >= 0 { return loads }
 
   // Costs are convex, so a cheapest correction has the boat empty where the load fell furthest.

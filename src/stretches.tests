@@ -25,6 +25,11 @@ test "a negative load is corrected even if the totals agree" {
   expect settle([on(10), off(14), on(9), off(5)], 0, 0) == [0, 12, 0, 7, 0]
 }
 
+test "a stretch is split at the most central of its lowest loads" {
+  expect lowest_point([0, -1, 0, -1, 0, -1, 0]) == 3
+  expect lowest_point([0, -2, 0, -1, 0, -1, 0]) == 1
+}
+
 test "an exact count is kept, or there's no correction" {
   expect settle([on(50, :exact), off(44)], 0, 0) == [0, 50, 0]
   expect settle([on(50, :exact), off(44, :exact)], 0, 0) is none

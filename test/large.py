@@ -7,7 +7,7 @@ import random
 import subprocess
 
 MAX_COUNT = 1_000_000
-RELIABILITIES = {"A": (1, 100), "B": (100, 1), "C": (7, 3), "D": (1, 1)}
+RELIABILITIES = {"A": (1, 100), "B": (100, 1), "C": (7, 3), "D": (1, 1), "Gate": ("exact", 1)}
 rng = random.Random(1)
 
 
@@ -18,7 +18,8 @@ def random_stop(most):
 
 def run(command):
     arguments = [os.environ["PROGRAM"], command, "counts.csv", "counters.csv"]
-    return subprocess.run(arguments, check=True, stdout=subprocess.PIPE, text=True).stdout
+    done = subprocess.run(arguments, check=True, stdout=subprocess.PIPE, text=True, timeout=120)
+    return done.stdout
 
 
 def check(trips):
@@ -65,3 +66,6 @@ check([
     [("A", 0, MAX_COUNT, "")] * LONG,
     [("D", MAX_COUNT - at, 0, "") for at in range(LONG)],
 ])
+
+# A boat that's one short at every pier. Splitting it one pier at a time would take many minutes.
+check([[("A", 0, 0, "")] + [("Gate", 1, 0, "")] * 200_000 + [("A", 0, 0, 0)]])
