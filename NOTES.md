@@ -28,7 +28,8 @@
 - A boat starts and ends each trip empty, and at each pier people get off before others get on. So
   a head count above 0 at the last pier is a contradiction.
 - Counts are consistent if they keep rules 1 and 2 and agree with every head count.
-- When two counters could take a person at the same cost, the later one does.
+- When two counters could take a person at the same cost, the later one does. So of equally cheap
+  corrections, the one chosen changes the first counter least, then the second, and so on.
 - Capacity only decides crowding. A correction may leave a boat over capacity.
 - Of crossings with equal loads, the first is the busiest.
 - The old version's negative loads count as they are in its passenger-km.
@@ -36,5 +37,6 @@
   totals and the crowding changes, and doesn't stop other trips from being corrected.
 - One bad row refuses the whole input, and nothing is printed but the reason.
 - Files are UTF-8, with commas. Every column is required, in any order, and others are ignored.
-  Spaces around a cell are dropped, and names are otherwise compared exactly.
+  No two columns may have the same name, unless it's blank. Spaces around a cell are dropped, and
+  names are otherwise compared exactly.
 - `correct` writes names as they were given, without guarding them against a spreadsheet's formulas.

@@ -52,7 +52,28 @@ test "rows that don't make a trip are refused" {
   expect read("u,9,A,0,1,,1\n{whole}") fails Invalid { line: 2, problem: :unfinished_trip }
   expect read("{whole}u,9,A,0,1,,\n") fails Invalid { line: 4, problem: :no_crossing }
   expect read("t,9,A,0,1,,1\nt,8,B,1,0,,\n") fails Invalid { line: 3, problem: :other_capacity }
+  expect read("t,8,A,0,1,,1\nt,9,B,1,0,,\n") fails Invalid { line: 3, problem: :other_capacity }
   expect read("t,9,A,0,1,,1\nt,9,C,1,0,,\n") fails Invalid { line: 3, problem: :unknown_pier }
+}
+
+test "a trip's name can't come back after another trip" {
+  rows = ["t", "u", "t"].map(name => "{name},9,A,0,1,,1\n{name},9,B,1,0,,\n").join("")
+  expect read(rows) fails Invalid { line: 6, problem: :repeated_trip }
+}
+
+test "names that differ in case are different names" {
+  rows = ["T", "t"].map(name => "{name},9,A,0,1,,1\n{name},9,B,1,0,,\n").join("")
+  expect read(rows).map(trip => trip.name) == ["T", "t"]
+  expect read("t,9,a,0,1,,1\nt,9,B,1,0,,\n") fails Invalid { line: 2, problem: :unknown_pier }
+  expect read_trips(header.replace("pier", "Pier"), piers()) fails MissingColumn { name: "pier" }
+}
+
+test "the ends of each range are accepted" {
+  (capacity, people, km): (Int, Int, Kilometers) = each((1, 0, 0), (1_000_000, 1_000_000, 40_000))
+  trip = read("t,{capacity},A,{people},{people},{people},{km}\nt,{capacity},B,0,0,,")[0]
+  stop = trip.stops[0]
+  expect trip.capacity == capacity and trip.distances == [km]
+  expect stop.off.count == people and stop.on.count == people and stop.head_count == people
 }
 
 test "a cell that's out of range is refused" {
@@ -62,7 +83,11 @@ test "a cell that's out of range is refused" {
     ("t,9,A,0,,,1", "on"),
     ("t,9,A,0,1.5,,1", "on"),
     ("t,9,A,0,1,-1,1", "head_count"),
+    ("t,9,A,0,1,1000001,1", "head_count"),
+    ("t,9,A,0,1,NA,1", "head_count"),
     ("t,0,A,0,1,,1", "capacity"),
+    ("t,1000001,A,0,1,,1", "capacity"),
+    ("t,9,A,0,1,,40000.001", "km_to_next"),
     ("t,9,A,0,1,,-1", "km_to_next"),
     ("t,9,A,0,1,,1.0005", "km_to_next"),
     (" ,9,A,0,1,,1", "trip"),
@@ -77,6 +102,11 @@ test "a misspelled column can't drop the head counts" {
   }
 
   expect read_trips("", piers()) fails MissingColumn { name: "trip" }
+}
+
+test "nor can a second column of the same name, or a row that's short of cells" {
+  expect read_trips("{each("", " ")}head_count,{header}", piers()) fails csv.ParseError { .. }
+  expect read("t,9,A,0,1,,1\nt,9,B,1,0\n") fails csv.ParseError { .. }
 }
 
 test "a pier has one pair of counters, each with a reliability" {

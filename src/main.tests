@@ -80,6 +80,14 @@ test "contradictory trips are explained and left out, and the rest are corrected
   })
 }
 
+test "a name can't add lines or colors to a warning" with scenarios {
+  name = "\"a\n\u{1b}[31m\""
+  stderr = "ferry: trip a\\x0a\\x1b[31m is contradictory: a head count leaves 1 aboard after the last pier\n"
+  with_counts("{name},9,A,0,5,,1\n{name},9,B,4,0,1,", () => {
+    expect run_command("correct counts counters").stderr == stderr
+  })
+}
+
 test "bad input names its file, and nothing is printed" with scenarios {
   with_counts("{uneven}u,9,A,0,1,,1\nu,9,Z,1,0,,\n", () => {
     expect run_command("correct counts counters") == CommandResult {
@@ -126,6 +134,7 @@ test "--crowded-at moves the threshold" with scenarios {
     expect usual.stdout.contains("80%): 1\n  t  crowded (70 of 80)  ->  comfortable (60 of 80)\n")
     expect run_command("compare counts counters --crowded-at 75").stdout.contains("75%): 0\n")
     expect run_command("compare counts counters --crowded-at 88").stdout.contains("88%): 0\n")
+    expect run_command("compare counts counters --crowded-at 0").exit_code == 2
     expect run_command("compare counts counters --crowded-at 101").exit_code == 2
   })
 }

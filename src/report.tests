@@ -24,6 +24,19 @@ test "a head count of 0 is shown, and a missing one is blank" {
   ]
 }
 
+test "large numbers have commas" {
+  var trip = trip_of([(0, 2000), (2000, 0)])
+  trip.capacity = 3000
+  trip.stops[0].head_count = 4000
+  expect trip_section(comparison.compare(trip, 80)).lines() == [
+    "Trip T, capacity 3,000",
+    "  Crossing  km  Old load  New load  Change  Head count",
+    "  P0 - P1    1     2,000     4,000  +2,000       4,000",
+    "  Old:  busiest P0 - P1 with 2,000, comfortable, 2,000 passenger-km",
+    "  New:  busiest P0 - P1 with 4,000, over capacity, 4,000 passenger-km",
+  ]
+}
+
 // The sample boat holds 100, so a load is also a percentage.
 fn model_status(loads: [Int]) -> Int {
   Int(loads.any(load => load >= 80)) + Int(loads.any(load => load > 100))
