@@ -93,7 +93,9 @@ test "a cell that's out of range is refused" {
     (" ,9,A,0,1,,1", "trip"),
   )
 
-  expect refusal(row).contains("line 2") and refusal(row).contains(column)
+  // The trip is otherwise whole, so only that cell can be the reason.
+  reason = refusal("{row}\nt,9,B,1,0,,")
+  expect reason.starts_with("{column}: ") and reason.ends_with("on line 2")
 }
 
 test "a misspelled column can't drop the head counts" {
