@@ -106,11 +106,6 @@ fn spread(flows: [Flow], start: Int, end: Int) -> List<Int>? {
       == start
         + flows[..at].sum(each => each.change())
         + if gap > 0 { portions[..at].sum() } else { -portions[..at].sum() }
-    invariant every i in 0..at { allows(flows[i], loads[i], loads[i + 1]) }
-    invariant every i in 0..at {
-      loads[i + 1] - loads[i] == flows[i].change() + toward(gap, portions[i])
-    }
-
     invariant if gap == 0 { is_as_counted(flows[..at], loads) }
 
     adjustment = if gap > 0 { portions[at] } else { -portions[at] }

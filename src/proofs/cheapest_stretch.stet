@@ -46,39 +46,11 @@ spec fn dearest(takers: [Taker], portions: [Int], done: Int) -> Int {
   max(dearest(takers, portions, done - 1), last_cost(takers[done - 1], portions[done - 1]))
 }
 
-proof fn two_are_within_sum(portions: [Int], a: Int, b: Int) {
-  require every portion in portions { portion >= 0 }
-  require 0 <= a < portions.size and 0 <= b < portions.size
-  claim a == b or portions[a] + portions[b] <= portions.sum()
-}
-
-proof fn all_are_content(people: Int, takers: [Taker], portions: [Int], price: Int) {
-  require is_sharing(people, takers, portions) and price == dearest(takers, portions, takers.size)
-  claim every at in 0..takers.size { is_content(takers[at], portions[at], people, price) }
-
-  prove every at in 0..takers.size { is_content(takers[at], portions[at], people, price) } by {
-    prove every from in 0..takers.size {
-      if portions[from] > 0 and portions[at] >= people { from == at }
-    } by {
-      two_are_within_sum(portions, from, at)
-    }
-  }
-}
-
 proof fn square_is_above_tangent(weight: Int, share: Int, other: Int, price: Int) {
   require weight >= 1 and price >= 0
   require other >= share or share == 0 or weight * (2 * share - 1) <= price
   require other <= share or price <= weight * (2 * share + 1)
   claim weight * other * other - weight * share * share >= price * (other - share)
-
-  prove weight * other * other - weight * share * share
-    == weight * (other + share) * (other - share)
-
-  if other > share {
-    prove weight * (other + share) >= price
-  } else if other < share {
-    prove weight * (other + share) <= price
-  }
 }
 
 // A content counter can't move the load any other way for less than the price.
@@ -143,7 +115,9 @@ proof fn sharing_is_cheapest(
   claim is_cheapest_connection(flows, start, end, loads)
 
   spec price = dearest(takers, portions, takers.size)
-  all_are_content(gap.abs(), takers, portions, price)
+
+  // At the cost of the dearest person taken, no counter would rather take more or fewer.
+  prove every at in 0..takers.size { is_content(takers[at], portions[at], gap.abs(), price) }
   prove every other: Candidate {
     if connects(flows, start, end, other.loads) { cost(flows, loads) <= cost(flows, other.loads) }
   } by {
@@ -173,11 +147,7 @@ proof fn flow_cost_is_convex(flow: Flow, a: Int, b: Int, c: Int, d: Int) {
   require c + d == a + b and min(a, b) <= c <= max(a, b)
   claim flow_cost(flow, c) + flow_cost(flow, d) <= flow_cost(flow, a) + flow_cost(flow, b)
 
-  if flow.reading.reliability is :weighted(weight) {
-    prove (c - a) * (b - c) >= 0
-    prove flow_cost(flow, a) + flow_cost(flow, b) - flow_cost(flow, c) - flow_cost(flow, d)
-      == 2 * weight * ((c - a) * (b - c))
-  }
+  if flow.reading.reliability is :weighted(weight) { prove (c - a) * (b - c) >= 0 }
 }
 
 // `lower` is the lesser of `other` and the loads raised by `lift`, and `upper` has what's left.
@@ -230,7 +200,7 @@ proof fn cost_splits(flows: [Flow], loads: [Int], at: Int) {
   }
 }
 
-pub proof fn is_no_dearer(flows: [Flow], start: Int, end: Int, loads: [Int], other: Candidate) {
+proof fn is_no_dearer(flows: [Flow], start: Int, end: Int, loads: [Int], other: Candidate) {
   require is_cheapest(flows, start, end, loads) and is_correction(flows, start, end, other.loads)
   claim cost(flows, loads) <= cost(flows, other.loads)
 }
@@ -272,6 +242,9 @@ proof fn halves_are_no_dearer(
   connection_is_no_dearer(flows, start, end, loads, Candidate { loads: upper })
   prove is_correction(flows, start, end, lower) and lower[lowest] == 0
   cost_splits(flows, lower, lowest)
+
+  // So `lower` costs no more than `other`, and is empty at `lowest`. Each half of it is a
+  // correction.
   is_no_dearer(flows[..lowest], start, 0, before, Candidate { loads: lower[..lowest + 1] })
   is_no_dearer(flows[lowest..], 0, end, after, Candidate { loads: lower[lowest..] })
 }
@@ -294,7 +267,6 @@ proof fn halves_are_cheapest(
   claim is_cheapest(flows, start, end, before + after[1..])
 
   spec joined = before + after[1..]
-  prove joined[..lowest + 1] == before and joined[lowest..] == after
   cost_splits(flows, joined, lowest)
   prove every other: Candidate {
     if is_correction(flows, start, end, other.loads) {

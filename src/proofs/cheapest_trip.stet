@@ -33,9 +33,6 @@ proof fn costs_agree(stops: [Stop], flows: [Flow], loads: [Int], calls: [Call]) 
   if stops.size == 0 { return }
   spec last = stops.size - 1
   costs_agree(stops[..last], flows[..2 * last], loads[..2 * last + 1], calls[..last])
-  prove stretches.cost(flows[..2 * last + 1], loads[..2 * last + 2])
-    == stretches.cost(flows[..2 * last], loads[..2 * last + 1])
-      + trips.cost_of(stops[last].off, calls[last].off)
 }
 
 proof fn calls_are_cheapest(
@@ -53,7 +50,6 @@ proof fn calls_are_cheapest(
   require stretches.is_cheapest(flows, start, end, loads)
   claim is_cheapest_between(stops, start, end, calls)
 
-  costs_agree(stops, flows, loads, calls)
   prove every other: Attempt {
     if goes_between(stops, start, end, other.calls) {
       cost(stops, calls) <= cost(stops, other.calls)
@@ -61,9 +57,6 @@ proof fn calls_are_cheapest(
   } by {
     calls_correct_flows(stops, start, end, flows, other.calls)
     costs_agree(stops, flows, loads_of(start, other.calls), other.calls)
-    stretches.is_no_dearer(flows, start, end, loads, stretches.Candidate {
-      loads: loads_of(start, other.calls),
-    })
   }
 }
 
