@@ -48,20 +48,46 @@ Changing a count by n people costs n² times its weight, and the cheapest correc
 a counter that's twice as reliable takes about half as much.
 
 ## What's proved
-For any trip whose correction finishes (src/balancing.stet):
+The proofs start from a trip that has been read, and stop before anything is turned into text. They
+cover every run that gives an answer, but not one that crashes.
+
+**The correction** (src/balancing.stet):
 - Corrected boardings equal corrected departures.
 - Nobody leaves a boat who hadn't boarded at an earlier pier, and no count is negative.
 - Counts that are already consistent are left untouched, and so is every exact count.
 - Every head count is matched exactly, or the trip is contradictory.
-- A trip is contradictory only if no correction could keep these rules.
+- No other correction that keeps these rules is cheaper.
+- A trip is contradictory only if no correction could keep these rules. The head count or the stops
+  that it blames really can't be met.
+- It never loops forever.
 
-The new version's busiest crossing has its highest load, and if any of its loads is above capacity,
-the trip's status is over capacity (src/comparison.stet).
+**The comparison of a trip** (src/comparison.stet, src/older.stet):
+- The new version's loads are the correction's. Its busiest crossing is the first that has the
+  highest load, and if any load is above capacity, its status is over capacity.
+- The Python code is given the trip's counts as they were read, and the old version's loads and
+  busiest crossing are the ones that it returns.
+- Each version's passenger distance is the sum of its loads times their distances. Its status
+  follows from the load on its busiest crossing, the capacity and the threshold.
+
+**The summary** (src/summary.stet, src/report.stet):
+- The totals cover every trip that isn't contradictory, and no other.
+- The list of crowding changes names every trip whose status changes, and no other. The list of
+  contradictory trips names just those.
 
 ## What's only tested
-- That a trip's correction is the cheapest. It's compared with an exhaustive search on small trips.
-- That a correction finishes. It's tried on 50,000 trips, and on trips of 50,000 stops.
-- Reading the files, passenger-km, the reasons given for contradictions, and that the right numbers
-  and trips reach the output, including the list of crowding changes.
-- The Python code. Each of its answers is also checked at run time to have one load per crossing,
-  and a busiest crossing that's one of them.
+- That the files and `--crowded-at` are read correctly, and that every trip and number then reaches
+  the right place in the output. On small random trips, all that both commands print is compared
+  with a plain model (src/expected.tests). Bad input, the wording of a contradiction, the layout and
+  exit codes 2 and 3 are tried by examples.
+- That a tie goes to the later counter. Whole trips are compared, count for count, with an
+  exhaustive search (src/model.tests).
+- That of several contradictions, the first is reported.
+- That a correction doesn't overflow, run out of stack or take too long. It's tried on 50,000 trips,
+  and on trips of up to 200,000 stops (test/large.py).
+- The Python code: its loads and busiest crossing through the program, and its departures at the
+  last pier, which are never printed, by test/older_correction.py.
+
+## What's checked at run time
+- Each of the Python code's answers has one load per crossing, and a busiest crossing that's one of
+  them. Otherwise there's no report, and the exit code is 3.
+- The limits in package.stet, and the Python code's sandbox. No test here tries to escape them.
