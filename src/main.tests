@@ -169,6 +169,14 @@ test "if the older correction raises an exception, there's no report" with scena
   })
 }
 
+test "the lowest load that Python could give is reported, with its change" with scenarios {
+  older.LastPier.correct.answer_next(older.Answer { loads: [Int.min_value(), 0], busiest: 1 })
+  with_counts(uneven, () => {
+    expect run_command("compare counts counters").stdout
+      .contains("-9,223,372,036,854,775,808        48  +9,223,372,036,854,775,856\n")
+  })
+}
+
 // These are the piers in `counters`.
 table Pier | label: Str | off: Reliability | on: Reliability {
   a        | "A"        | :weighted(1)     | :weighted(2)
