@@ -177,6 +177,19 @@ test "the lowest load that Python could give is reported, with its change" with 
   })
 }
 
+test "any loads that Python gives are reported exactly" (first: Int, second: Int) with scenarios {
+  older.LastPier.correct.answer_next(older.Answer { loads: [first, second], busiest: 0 })
+  with_counts(uneven, () => {
+    outcome = run_command("compare counts counters")
+    expect outcome.exit_code == 0
+    for at, (old_load, new_load) in [(first, 48), (second, 60)] {
+      cells = outcome.stdout.lines()[2 + at].words().map(word => word.replace(",", ""))
+      expect cells.last_items(3).map(cell => i128.parse(cell))
+        == [i128(old_load), i128(new_load), i128(new_load) - old_load]
+    }
+  })
+}
+
 // These are the piers in `counters`.
 table Pier | label: Str | off: Reliability | on: Reliability {
   a        | "A"        | :weighted(1)     | :weighted(2)

@@ -21,27 +21,31 @@ Path("counts").write_text(
 )
 
 
-def compare_with(statement):
-    """Runs `compare`, with this statement as the body of the function that gives the old loads."""
-    legacy.write_text(f"{original}\nimport os, sys\ndef crossing_loads(*_): {statement}\n")
+def compare_with(function, statement):
+    """Runs `compare`, with the statement as the whole body of that function."""
+    legacy.write_text(f"{original}\nimport os, sys\ndef {function}(*_): {statement}\n")
     arguments = [program, "compare", "counts", "counters"]
     return subprocess.run(arguments, capture_output=True, text=True, timeout=60)
 
 
-def expect_failure(statement):
-    done = compare_with(statement)
-    assert (done.returncode, done.stdout) == (3, ""), (statement, done)
-    assert "ferry: the older correction failed on trip t: " in done.stderr, (statement, done)
+def expect_failure(function, statement):
+    done = compare_with(function, statement)
+    assert (done.returncode, done.stdout) == (3, ""), (function, statement, done)
+    assert "ferry: the older correction failed on trip t: " in done.stderr, done
 
 
 # The copy works, and it runs the statement.
-done = compare_with("return [7]")
+done = compare_with("crossing_loads", "return [7]")
 assert done.returncode == 0 and "Old:  busiest A - B with 7," in done.stdout, done
 
-# Its process ends.
-expect_failure("sys.exit('bad counts')")
-expect_failure("os._exit(0)")
+EXCEPTIONS = ["raise ValueError", "raise MemoryError", "raise KeyboardInterrupt"]
+ENDINGS = ["sys.exit('bad counts')", "os._exit(0)", "os.kill(os.getpid(), 9)"]
+MISFITS = ["None", "2.5", "'5'", "2**70"]
 
-# Its answer doesn't fit the port's types.
-expect_failure("return [2.5]")
-expect_failure("return [2**70]")
+for function in "correct_departures", "crossing_loads", "busiest_crossing":
+    for statement in EXCEPTIONS + ENDINGS:
+        expect_failure(function, statement)
+
+for value in MISFITS:
+    expect_failure("crossing_loads", f"return [{value}]")
+    expect_failure("busiest_crossing", f"return {value}")
