@@ -1,9 +1,10 @@
 // Runs the operator's older correction, legacy/last_pier.py. older.py answers the port.
 import glue
+import tasks
 import ./trips { Trip }
 
 // The load on each crossing, which may be negative, and the position of the busiest crossing.
-// `correct` checks the position, since an answer from Python that broke a `where` would panic.
+// `correct` checks the position, since a `where` couldn't tell the user what was wrong.
 pub data Answer { loads: List<Int>, busiest: Int }
 
 pub port LastPier {
@@ -22,11 +23,23 @@ pub fn correct(trip: Trip) -> Answer {
       and off == trip.stops.map(stop => Int(stop.off.count))
   }
 
-  claim if succeeds { last LastPier.correct returned given and given == result }
+  claim if succeeds {
+    any LastPier.correct(_, _) returned given { given == result }
+  }
 
   boardings = trip.stops.map(stop => Int(stop.on.count))
   departures = trip.stops.map(stop => Int(stop.off.count))
-  answer = LastPier.correct(boardings, departures) catch e { fail Failure { reason: e.message } }
+
+  // The call panics if Python's process ends, or if its answer has the wrong type.
+  answer = tasks.isolated(() => LastPier.correct(boardings, departures)) catch e {
+    reason: Text = match e {
+      glue.LibraryError(raised) => raised.message
+      tasks.StopReport(_) => "it crashed, or its answer couldn't be read"
+    }
+
+    fail Failure { reason }
+  }
+
   if answer.loads.size != trip.distances.size {
     fail Failure { reason: "it didn't give one load for each crossing" }
   }

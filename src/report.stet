@@ -12,8 +12,9 @@ fn kilometers(meters: i128) -> Text {
   "{sign}{meters.abs() / 1000}.{fraction}".without_trailing_zeros().with_commas()
 }
 
-fn signed(change: Int) -> Text {
-  if change > 0 { "+{change.with_commas()}" } else { change.with_commas() }
+fn signed_change(from: Int, to: Int) -> Text {
+  sign = if to > from { "+" } else { "" }
+  "{sign}{i128(to) - from}".with_commas()
 }
 
 fn crossing_name(trip: Trip, at: Int) -> Text {
@@ -35,7 +36,7 @@ fn crossings_table(compared: Comparison) -> Text {
     ]
     match compared.after {
       :corrected(after) =>
-        row.append([after.loads[at].with_commas(), signed(after.loads[at] - old_load)])
+        row.append([after.loads[at].with_commas(), signed_change(old_load, after.loads[at])])
       :contradictory(_) => row.append(["?", "?"])
     }
 
