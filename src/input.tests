@@ -45,6 +45,16 @@ test "a spreadsheet's export is read, with its spaces and other columns" {
   expect read_trips(text, piers()) == read("t,9,A,0,2,,1\nt,9,B,2,0,,\n")
 }
 
+test "spaces are dropped around a quoted cell too" {
+  found = read_counters("off_reliability, on_reliability, pier\n1, 2, \"Quay, North\" \n")
+  expect found.keys() == ["Quay, North"]
+}
+
+test "columns that aren't needed may be blank, or have the same name" {
+  unneeded = each(", , ", ",note,note")
+  expect read_counters("{counters_header.trim()}{unneeded}\nA,1,2,,\n").keys() == ["A"]
+}
+
 test "rows that don't make a trip are refused" {
   whole = "t,9,A,0,1,,1\nt,9,B,1,0,,\n"
   expect read(whole + whole) fails Invalid { line: 4, problem: :repeated_trip }
