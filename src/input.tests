@@ -1,3 +1,5 @@
+import random
+
 const counters_header = "pier,off_reliability,on_reliability\n"
 const header = "trip,capacity,pier,off,on,head_count,km_to_next\n"
 
@@ -53,6 +55,59 @@ test "spaces are dropped around a quoted cell too" {
 test "columns that aren't needed may be blank, or have the same name" {
   unneeded = each(", , ", ",note,note")
   expect read_counters("{counters_header.trim()}{unneeded}\nA,1,2,,\n").keys() == ["A"]
+}
+
+const paddings: List<Text> = ["", "", " ", "\t "]
+const clutter: List<Text> = ["", "note", "a, \"b\""]
+
+fn random_cell(edit rng: random.Rng, value: Str) -> Text {
+  is_quoted = value.find_in(ascii_set(",\"\n")) is not none or rng.below(3) == 0
+  cell: Text = if is_quoted { "\"" + value.replace("\"", "\"\"") + "\"" } else { value }
+  "{paddings[rng.below(paddings.size)]}{cell}{paddings[rng.below(paddings.size)]}"
+}
+
+// Writes the rows as CSV, with any order of columns, other columns, quotes, spaces and line ends.
+fn random_layout(edit rng: random.Rng, rows: [List<Text>]) -> Text {
+  var order = List.filled_by(rows[0].size + rng.below(4), at => at)
+  rng.shuffle(edit order)
+  var text: Text = if rng.below(2) == 0 { "\u{feff}" } else { "" }
+  for row in rows {
+    cells = order.map(at => {
+      other = clutter[rng.below(clutter.size)]
+      random_cell(edit rng, row.get(at) else other)
+    })
+
+    text.add(cells.join(","))
+    text.add(["\n", "\r\n", "\n\n"][rng.below(3)])
+  }
+
+  text
+}
+
+test "a file's layout doesn't change what's read from it" (seed: u64) {
+  var rng = random.new(seed)
+  name = "the \"late\" one,\r\nSunday"
+  counters = random_layout(edit rng, csv.rows("{counters_header}A,1,exact\nB,100,7", ','))
+  var rows = csv.rows("{header}t,90,A,1,20,19,2.125\nt,90,B,18,3,,", ',')
+  (rows[1][0], rows[2][0]) = (name, name)
+  counts = random_layout(edit rng, rows)
+  plain = read("t,90,A,1,20,19,2.125\nt,90,B,18,3,,")[0]
+  expect read_trips(counts, read_counters(counters)) == [Trip { ..plain, name }]
+}
+
+test "in any layout, a needed column that's repeated or missing is refused" (seed: u64) {
+  var rng = random.new(seed), names = csv.rows(header, ',')[0]
+  name = names.remove(rng.below(names.size))
+  missing = random_layout(edit rng, [names])
+  repeated = random_layout(edit rng, [names + [name, name]])
+  expect read_trips(missing, piers()) fails MissingColumn { .. }
+  expect read_trips(repeated, piers()) fails csv.ParseError { line: 1, kind: :duplicate_column }
+}
+
+test "a quote that's never closed can't hide the trips after it" {
+  expect read(
+    "t,9,A,0,1,,1\nt,9,B,1,0,,\n{each("", " ")}\"u,9,A,0,1,,1\nu,9,B,1,0,,\n"
+  ) fails csv.ParseError { line: 4, kind: :unclosed_quote }
 }
 
 test "rows that don't make a trip are refused" {
