@@ -36,7 +36,8 @@
 - A contradictory trip is reported with its first contradiction. It's left out of both versions'
   totals and the crowding changes, and doesn't stop other trips from being corrected.
 - One bad row refuses the whole input, and nothing is printed but the reason.
-- Files are UTF-8, with commas. Every column is required, in any order, and others are ignored.
-  No two columns may have the same name, unless it's blank. Spaces around a cell are dropped, and
-  names are otherwise compared exactly.
+- Files are UTF-8, with commas. Every column is required, just once and in any order, and others are
+  ignored. A cell that begins with a quote runs to its closing quote, even on a later line.
+- Plain spaces and tabs around a cell are dropped, inside or outside its quotes. Names are otherwise
+  compared exactly, so case or a no-break space makes a different name.
 - `correct` writes names as they were given, without guarding them against a spreadsheet's formulas.

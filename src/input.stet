@@ -1,5 +1,6 @@
 // Reads the two CSV files: the counters' reliabilities, and the counts.
 import csv
+import system
 import ./trips { Capacity, Count, Kilometers, Reading, Reliability, Stop, Trip }
 
 type Name = Text where not it.is_empty(), "can't be blank"
@@ -42,18 +43,38 @@ MissingColumn is Shown {
   fn text(self) -> Text { "the header has no column named {@name}" }
 }
 
+// The reader lets names repeat, since only those of the needed columns have to differ.
+const layout = csv.Options {
+  leniency: csv.Leniency { trim_around_quotes: true },
+  header_rules: csv.HeaderRules { duplicate_names: :first },
+  max_row_bytes: system.no_limit,
+}
+
+// Fails unless the header has exactly one column for each of T's fields.
+fn check_header<T: csv.Csv>(reader: csv.LineReader) {
+  for name in csv.column_names<T>() {
+    columns = reader.names.count(heading => heading.trim() == name)
+    if columns == 0 { fail MissingColumn { name } }
+    if columns > 1 {
+      fail csv.ParseError { line: reader.line, kind: :duplicate_column }
+    }
+  }
+}
+
 // Returns each record with its line. The header is checked even if no rows follow it.
 fn read_rows<T: csv.Csv + Owned>(text: Str) -> List<(Size, T)> {
-  var reader = csv.named_reader(text, ','), rows = List<(Size, T)>()
-  reader.rename_columns(name => name.trim())
-  for name in csv.column_names<T>() {
-    if not reader.names.has(name) { fail MissingColumn { name } }
+  var reader = csv.named_line_reader_with(layout), rows = List<(Size, T)>()
+  for line in text.split('\n') {
+    had_header = not reader.names.is_empty()
+    match reader.add_line("{line}\n") {
+      :row => rows.push((reader.line, reader.decode<T>(csv.RecordOptions { trim_cells: true })))
+      :need_input => if not had_header and not reader.names.is_empty() { check_header<T>(reader) }
+      :invalid(kind) => fail csv.ParseError { line: reader.error_line(), kind }
+    }
   }
 
-  while reader.next() {
-    rows.push((reader.line, reader.decode<T>(csv.RecordOptions { trim_cells: true })))
-  }
-
+  if reader.end() is :invalid(kind) { fail csv.ParseError { line: reader.error_line(), kind } }
+  if reader.names.is_empty() { check_header<T>(reader) }
   rows
 }
 
