@@ -86,8 +86,10 @@ cover every run that gives an answer, but not one that crashes.
   and on trips of up to 200,000 stops (test/large.py).
 - The Python code: its loads and busiest crossing through the program, and its departures at the
   last pier, which are never printed, by test/older_correction.py.
+- That Python code which raises, dies or gives the wrong type ends with exit code 3, and that it
+  can't open the file of counts or a connection (test/faulty_python.py).
 
 ## What's checked at run time
 - Each of the Python code's answers has one load per crossing, and a busiest crossing that's one of
   them. Otherwise there's no report, and the exit code is 3.
-- The limits in package.stet, and the Python code's sandbox. No test here tries to escape them.
+- The limits in package.stet, and the Python code's sandbox.

@@ -1,11 +1,12 @@
 #!/usr/bin/env python3
 """Runs a copy of the built program, $PROGRAM, with faults put into its older correction.
 
-A fake port can only give answers that fit its types, and it has no process that could die.
+A fake port can only give answers that fit its types, and it has no process or sandbox.
 """
 
 import os
 import shutil
+import socket
 import subprocess
 from pathlib import Path
 
@@ -23,15 +24,15 @@ Path("counts").write_text(
 
 def compare_with(function, statement):
     """Runs `compare`, with the statement as the whole body of that function."""
-    legacy.write_text(f"{original}\nimport os, sys\ndef {function}(*_): {statement}\n")
+    legacy.write_text(f"{original}\nimport os, socket, sys\ndef {function}(*_): {statement}\n")
     arguments = [program, "compare", "counts", "counters"]
     return subprocess.run(arguments, capture_output=True, text=True, timeout=60)
 
 
-def expect_failure(function, statement):
+def expect_failure(function, statement, reason=""):
     done = compare_with(function, statement)
     assert (done.returncode, done.stdout) == (3, ""), (function, statement, done)
-    assert "ferry: the older correction failed on trip t: " in done.stderr, done
+    assert f"ferry: the older correction failed on trip t: {reason}" in done.stderr, done
 
 
 # The copy works, and it runs the statement.
@@ -49,3 +50,13 @@ for function in "correct_departures", "crossing_loads", "busiest_crossing":
 for value in MISFITS:
     expect_failure("crossing_loads", f"return [{value}]")
     expect_failure("busiest_crossing", f"return {value}")
+
+# The sandbox keeps it from the network and from files, even one that the program itself reads.
+with socket.create_server(("127.0.0.1", 0)) as server:
+    counts = os.path.abspath("counts")
+    for access in [
+        f"open({counts!r})",
+        f"open({counts!r}, 'a')",
+        f"socket.socket().connect({server.getsockname()})",
+    ]:
+        expect_failure("crossing_loads", f"{access}; return [5]", "PermissionError")
