@@ -100,7 +100,7 @@ pub fn compare(take trip: Trip, crowded_at: Percent) -> Comparison {
 
   // No crossing is busier than the busiest, and no overloaded crossing goes unreported.
   claim if succeeds and result.after is :corrected(newer) {
-    every at, load in newer.loads {
+    newer.peak() == newer.loads[newer.busiest] and every at, load in newer.loads {
       0 <= load <= newer.peak()
         and (at >= newer.busiest or load < newer.peak())
         and (load <= result.trip.capacity or newer.crowding == :over_capacity)
