@@ -33,8 +33,11 @@
 - Capacity only decides crowding. A correction may leave a boat over capacity.
 - Of crossings with equal loads, the first is the busiest.
 - The old version's negative loads count as they are in its passenger-km.
-- A contradictory trip is reported with its first contradiction. It's left out of both versions'
-  totals and the crowding changes, and doesn't stop other trips from being corrected.
+- A contradictory trip is given one reason: the first head count that can't be met, or else that the
+  boat can't end empty. If that head count leaves people aboard after the last pier, exact counts
+  before it that also conflict aren't mentioned.
+- A contradictory trip is left out of both versions' totals and the crowding changes, and doesn't
+  stop other trips from being corrected.
 - One bad row refuses the whole input, and nothing is printed but the reason.
 - Files are UTF-8, with commas. Every column is required, just once and in any order, and others are
   ignored. A cell that begins with a quote runs to its closing quote, even on a later line.

@@ -58,7 +58,7 @@ cover every run that gives an answer, but not one that crashes.
 - Every head count is matched exactly, or the trip is contradictory.
 - No other correction that keeps these rules is cheaper.
 - A trip is contradictory only if no correction could keep these rules. The head count or the stops
-  that it blames really can't be met.
+  that it blames really can't be met, and all of the earlier head counts can be met together.
 - It never loops forever.
 
 **The comparison of a trip** (src/comparison.stet, src/older.stet):
@@ -81,7 +81,6 @@ cover every run that gives an answer, but not one that crashes.
   exit codes 2 and 3 are tried by examples.
 - That a tie goes to the later counter. Whole trips are compared, count for count, with an
   exhaustive search (src/model.tests).
-- That of several contradictions, the first is reported.
 - That a correction doesn't overflow, run out of stack or take too long. It's tried on 50,000 trips,
   and on trips of up to 200,000 stops (test/large.py).
 - The Python code: its loads and busiest crossing through the program, and its departures at the

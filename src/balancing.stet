@@ -59,6 +59,25 @@ spec fn is_reason(stops: [Stop], reason: Contradiction) -> Bool {
   }
 }
 
+// The trip could have got through its first `count` stops, and met all of their head counts.
+spec fn can_begin(stops: [Stop], count: Int) -> Bool {
+  0 <= count <= stops.size and any calls: List<Call> {
+    could_happen(stops[..count], 0, calls) and meets_head_counts(stops[..count], calls)
+  }
+}
+
+// Every head count before the contradiction's last stop can be met, all in one correction.
+spec fn is_first_reason(stops: [Stop], reason: Contradiction) -> Bool {
+  end = match reason {
+    :left_aboard(_) => stops.size - 1
+    :exact_counts(_, last) => Int(last)
+  }
+
+  end < stops.size and any first in 0..=end {
+    can_begin(stops, first) and every at in first..end { stops[at].head_count is none }
+  }
+}
+
 // Adds up the cost of the change at every counter.
 spec fn cost(stops: [Stop], calls: [Call]) -> Int {
   if stops.size == 0 or calls.size != stops.size { return 0 }
@@ -138,6 +157,7 @@ pub fn correct(stops: [Stop]) -> List<Call> {
   claim if succeeds { is_cheapest(stops, result) }
   claim if can_be_corrected(stops) { succeeds }
   claim if fails Contradiction(reason) { is_reason(stops, reason) }
+  claim if fails Contradiction(reason) { is_first_reason(stops, reason) }
   claim if is_consistent(stops) { succeeds and is_untouched(stops, result) }
 
   // As many people get off as got on, and those who get off had got on at an earlier stop.
@@ -161,6 +181,8 @@ pub fn correct(stops: [Stop]) -> List<Call> {
       or calls.size == stops.size
       or stops[calls.size - 1].head_count == start
     invariant if is_consistent(stops) { is_untouched(stops[..calls.size], calls) }
+
+    prove can_begin(stops, calls.size)
 
     // The last stretch runs to the end, where nobody is left aboard.
     is_end = last == stops.size - 1
