@@ -13,6 +13,13 @@
   of the boat's capacity, which an option changes, and over capacity above 100%.
 - **Where is the older correction?** None was supplied, so it's written here from the spec's
   description. It puts the whole difference into the last pier's departures.
+- **Can a file of counts arrive cut off?** One that's cut between trips, or just before a row's
+  `km_to_next`, looks whole. In the second case that pier is taken as the trip's last, and its
+  counts are corrected to match. Requiring a final line break would catch that case, but would also
+  refuse whole files that lack one, so it isn't required.
+- **Can names come from strangers?** `correct` writes them as they were given, so that they match
+  the operator's other files. A spreadsheet would run a trip named `=1+1` as a formula, and a
+  terminal would obey control characters. Guarding against those would change such names.
 
 ## Rules that must always hold
 1. As many people get off a trip as got on.
@@ -43,4 +50,4 @@
   ignored. A cell that begins with a quote runs to its closing quote, even on a later line.
 - Plain spaces and tabs around a cell are dropped, inside or outside its quotes. Names are otherwise
   compared exactly, so case or a no-break space makes a different name.
-- `correct` writes names as they were given, without guarding them against a spreadsheet's formulas.
+- A corrected count may be above 1,000,000. `correct` prints it, but refuses it as input.

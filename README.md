@@ -28,7 +28,7 @@ It leaves out contradictory trips, and explains them on standard error.
       1815  the exact counts can't lead from an empty boat at Harbour to the head count of 55 at Harbour
 
 The exit code is 0 if every trip balances, 1 if any is contradictory (as in the example), 2 for bad
-input, and 3 if the Python code fails or the output is lost.
+input or a missing main.foreign, and 3 if the Python code fails on a trip or the output is lost.
 
 ## The two files
 **Counts** has a row for each stop. A trip's rows come together, in the order it sailed.
@@ -77,8 +77,8 @@ cover every run that gives an answer, but not one that crashes.
 ## What's only tested
 - That the files and `--crowded-at` are read correctly, and that every trip and number then reaches
   the right place in the output. On small random trips, all that both commands print is compared
-  with a plain model (src/expected.tests). Bad input, the wording of a contradiction, the layout and
-  exit codes 2 and 3 are tried by examples.
+  with a plain model (src/expected.tests). The files are also read in random layouts. Bad input, the
+  wording of a contradiction, the report's layout and exit codes 2 and 3 are tried by examples.
 - That a tie goes to the later counter. Whole trips are compared, count for count, with an
   exhaustive search (src/model.tests).
 - That a correction doesn't overflow, run out of stack or take too long. It's tried on 50,000 trips,

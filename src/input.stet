@@ -9,7 +9,7 @@ pub data Counters { pier: Name, off_reliability: Reliability, on_reliability: Re
 Counters is csv.Csv
 
 // A trip's rows come together, in the order of its stops. Only its last has no `km_to_next`, so a
-// file that's cut off partway through a trip is noticed.
+// file that's cut off between two of a trip's rows is noticed.
 data Row {
   trip: Name,
   capacity: Capacity,
