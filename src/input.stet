@@ -50,10 +50,13 @@ const layout = csv.Options {
   max_row_bytes: system.no_limit,
 }
 
+// This is what `trim_cells` drops from a heading.
+const padding = ascii_set(" \t")
+
 // Fails unless the header has exactly one column for each of T's fields.
 fn check_header<T: csv.Csv>(reader: csv.LineReader) {
   for name in csv.column_names<T>() {
-    columns = reader.names.count(heading => heading.trim() == name)
+    columns = reader.names.count(heading => heading.trim_chars(padding) == name)
     if columns == 0 { fail MissingColumn { name } }
     if columns > 1 {
       fail csv.ParseError { line: reader.line, kind: :duplicate_column }

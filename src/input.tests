@@ -104,6 +104,11 @@ test "in any layout, a needed column that's repeated or missing is refused" (see
   expect read_trips(repeated, piers()) fails csv.ParseError { line: 1, kind: :duplicate_column }
 }
 
+test "a line break in a heading is part of its name" {
+  wrapped = header.replace("head_count", "\"head_count\n\"")
+  expect read_trips(wrapped, piers()) fails MissingColumn { name: "head_count" }
+}
+
 test "a quote that's never closed can't hide the trips after it" {
   expect read(
     "t,9,A,0,1,,1\nt,9,B,1,0,,\n{each("", " ")}\"u,9,A,0,1,,1\nu,9,B,1,0,,\n"
