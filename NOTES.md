@@ -1,25 +1,7 @@
 # Notes
 
 ## Open questions about the spec
-- **What can a head count contradict?** If every count may be changed, nearly any head count can be
-  met. So a counter can be marked `exact`, and is then never corrected. A trip is contradictory when
-  no correction meets its head counts and its exact counts. Exact counts can also contradict each
-  other, with no head count. A head count that's only far from the counters is matched, however
-  large the correction.
-- **Which head counts are trusted?** All of them. Leave a doubtful one out of the file.
-- **What is reliability?** A weight from 1 to 100: a counter that's twice as reliable takes half as
-  much of a correction. It doesn't depend on how many people the counter saw.
-- **What is crowding status?** It goes by the load on the trip's busiest crossing: crowded from 80%
-  of the boat's capacity, which an option changes, and over capacity above 100%.
-- **Where is the older correction?** None was supplied, so it's written here from the spec's
-  description. It puts the whole difference into the last pier's departures.
-- **Can a file of counts arrive cut off?** One that's cut between trips, or just before a row's
-  `km_to_next`, looks whole. In the second case that pier is taken as the trip's last, and its
-  counts are corrected to match. Requiring a final line break would catch that case, but would also
-  refuse whole files that lack one, so it isn't required.
-- **Can names come from strangers?** `correct` writes them as they were given, so that they match
-  the operator's other files. A spreadsheet would run a trip named `=1+1` as a formula, and a
-  terminal would obey control characters. Guarding against those would change such names.
+None.
 
 ## Rules that must always hold
 1. As many people get off a trip as got on.
@@ -32,6 +14,15 @@
 7. Every trip whose crowding status changes is listed, and no other.
 
 ## Other rules
+- Every head count is trusted, and is matched however large the correction. Leave a doubtful one out
+  of the file.
+- A trip is contradictory when no correction meets its head counts and its exact counts. Exact counts
+  can also contradict each other, with no head count.
+- A counter's reliability doesn't depend on how many people it saw.
+- Crowding status goes by the load on the trip's busiest crossing: crowded from 80% of the boat's
+  capacity, which an option changes, and over capacity above 100%.
+- The older correction is the one written here from the spec's description. It puts the whole
+  difference into the last pier's departures.
 - A boat starts and ends each trip empty, and at each pier people get off before others get on. So
   a head count above 0 at the last pier is a contradiction.
 - Counts are consistent if they keep rules 1 and 2 and agree with every head count.
@@ -50,4 +41,8 @@
   ignored. A cell that begins with a quote runs to its closing quote, even on a later line.
 - Plain spaces and tabs around a cell are dropped, inside or outside its quotes. Names are otherwise
   compared exactly, so case or a no-break space makes a different name.
+- No final line break is required. So a file that's cut off between trips, or just before a row's
+  `km_to_next`, is taken as whole. In the second case that pier becomes the trip's last.
+- Names are printed as given, even one such as `=1+1` that a spreadsheet would run. `correct`'s CSV
+  keeps control characters too. Only the report and the warnings escape those.
 - A corrected count may be above 1,000,000. `correct` prints it, but refuses it as input.
