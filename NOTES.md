@@ -6,18 +6,22 @@ None.
 ## Rules that must always hold
 1. As many people get off a trip as got on.
 2. Nobody leaves a boat who wasn't aboard when it arrived, and no count is negative.
-3. Counts that are already consistent are left untouched.
+3. Counts that are already consistent are left untouched. If the blanks can be filled so that a trip
+   is consistent, no count that was given changes.
 4. A head count is matched exactly, or the trip is reported as contradictory.
-5. A trip is called contradictory only if no correction could work.
+5. A trip is called contradictory only if no filling and correction could work.
 6. Corrections are whole people, and are as small as the counters' reliabilities allow. An exact
-   counter is never corrected.
-7. Every trip whose crowding status changes is listed, and no other.
+   counter's count is never corrected.
+7. Every trip whose crowding status changes is listed, and no other. The same goes for trips with an
+   uncertain load.
+8. With the corrected counts held, every filling's load lies in the range shown for its crossing, and
+   each finite end of that range can really happen.
 
 ## Other rules
 - Every head count is trusted, and is matched however large the correction. Leave a doubtful one out
   of the file.
-- A trip is contradictory when no correction meets its head counts and its exact counts. Exact counts
-  can also contradict each other, with no head count.
+- A trip is contradictory when no filling and correction meets its head counts and its exact counts.
+  Exact counts can also contradict each other, with no head count.
 - A counter's reliability doesn't depend on how many people it saw.
 - Crowding status goes by the load on the trip's busiest crossing: crowded from 80% of the boat's
   capacity, which an option changes, and over capacity above 100%.
@@ -27,15 +31,24 @@ None.
   a head count above 0 at the last pier is a contradiction.
 - Counts are consistent if they keep rules 1 and 2 and agree with every head count.
 - When two counters could take a person at the same cost, the later one does. So of equally cheap
-  corrections, the one chosen changes the first counter least, then the second, and so on.
+  corrections, the one chosen changes the first given count least, then the second, and so on.
+- A blank `off` or `on` is a missing count. It may be any whole number from 0 up, at no cost, even if
+  its counter is `exact`. The counts that were given are corrected first.
+- With those held, the blanks are filled to give the lowest load on every crossing. Where a pier
+  lacks both counts, at least one is filled with 0.
+- A crossing's highest load is the most that any filling puts aboard, and may be unlimited, since
+  capacity doesn't bound it. A load is uncertain if its highest differs from its lowest.
+- The older correction is given 0 for a missing count, and is asked once for each trip.
+- The change, busiest crossing, status, passenger-km, totals and crowding changes use the lowest
+  loads. A trip with an uncertain load is listed even if its status is the same at its highest.
 - Capacity only decides crowding. A correction may leave a boat over capacity.
 - Of crossings with equal loads, the first is the busiest.
 - The old version's negative loads count as they are in its passenger-km.
 - A contradictory trip is given one reason: the first head count that can't be met, or else that the
   boat can't end empty. If that head count leaves people aboard after the last pier, exact counts
   before it that also conflict aren't mentioned.
-- A contradictory trip is left out of both versions' totals and the crowding changes, and doesn't
-  stop other trips from being corrected.
+- A contradictory trip is left out of both versions' totals, the crowding changes and the uncertain
+  loads, and doesn't stop other trips from being corrected.
 - One bad row refuses the whole input, and nothing is printed but the reason.
 - Files are UTF-8, with commas. Every column is required, just once and in any order, and others are
   ignored. A cell that begins with a quote runs to its closing quote, even on a later line.
@@ -45,4 +58,5 @@ None.
   `km_to_next`, is taken as whole. In the second case that pier becomes the trip's last.
 - Names are printed as given, even one such as `=1+1` that a spreadsheet would run. `correct`'s CSV
   keeps control characters too. Only the report and the warnings escape those.
-- A corrected count may be above 1,000,000. `correct` prints it, but refuses it as input.
+- A corrected or filled count may be above 1,000,000. `correct` prints it, but refuses it as input.
+- If `correct`'s output is read again, its filled counts are taken as given, so no load is uncertain.
