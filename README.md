@@ -64,8 +64,8 @@ cover every run that gives an answer, but not one that crashes.
 **The comparison of a trip** (src/comparison.stet, src/older.stet):
 - The new version's loads are the correction's. Its busiest crossing is the first that has the
   highest load, and if any load is above capacity, its status is over capacity.
-- The Python code is given the trip's counts as they were read, and the old version's loads and
-  busiest crossing are the ones that it returns.
+- The Python code is asked just once, and is given the trip's counts as they were read. The old
+  version's loads and busiest crossing are the ones that it returns.
 - Each version's passenger distance is the sum of its loads times their distances. Its status
   follows from the load on its busiest crossing, the capacity and the threshold.
 

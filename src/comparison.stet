@@ -72,7 +72,8 @@ fn newer_outcome(trip: Trip, crowded_at: Percent) -> Outcome {
 pub fn compare(take trip: Trip, crowded_at: Percent) -> Comparison {
   claim if succeeds { result.trip == old trip }
 
-  // The old version has the older correction's answer, and only that correction can fail.
+  // The old version has the older correction's one answer, and only that correction can fail.
+  claim older.correct.calls.size <= 1
   claim if succeeds {
     any older.correct(asked) returned given {
       asked == result.trip

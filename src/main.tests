@@ -146,6 +146,14 @@ test "a file with no trips has an empty summary" with scenarios {
   })
 }
 
+test "the older correction is asked once for each trip" with scenarios {
+  with_counts("{uneven}left,9,A,0,5,,1\nleft,9,B,3,0,2,\n", () => {
+    expect run_command("compare counts counters").exit_code == 1
+  })
+
+  expect older.LastPier.correct.calls.map(call => call.args.boardings) == [[50, 30, 0], [5, 0]]
+}
+
 test "if the older correction goes wrong, there's no report" with scenarios {
   (loads, busiest, reason): (List<Int>, Int, Str) = each(
     ([1], 0, "it didn't give one load for each crossing"),

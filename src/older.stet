@@ -23,6 +23,8 @@ pub fn correct(trip: Trip) -> Answer {
       and off == trip.stops.map(stop => Int(stop.off.count))
   }
 
+  // It's asked just once, so there's no other answer to choose.
+  claim LastPier.correct.calls.size <= 1
   claim if succeeds {
     any LastPier.correct(_, _) returned given { given == result }
   }
