@@ -16,7 +16,7 @@ spec fn arriving(calls: [Call], at: Int, start: Int) -> Int {
 }
 
 spec fn respects(reading: Reading, people: Int) -> Bool {
-  people >= 0 and (reading.reliability != :exact or people == reading.count)
+  people >= 0 and (reading.reliability != :exact or trips.agrees(reading, people))
 }
 
 // The calls could have happened at these stops, on a boat that began with `start` people.
@@ -93,19 +93,22 @@ spec fn is_cheapest(stops: [Stop], calls: [Call]) -> Bool {
   }
 }
 
-spec fn net_boardings(stops: [Stop]) -> Int { stops.sum(stop => stop.on.count - stop.off.count) }
+spec fn net_boardings(stops: [Stop]) -> Int {
+  stops.sum(stop => stop.on.recorded() - stop.off.recorded())
+}
 
-// The totals agree, nobody leaves who wasn't aboard, and the counts give each head count.
+// As they were recorded, the totals agree, nobody leaves who wasn't aboard, and the counts give
+// each head count.
 pub spec fn is_consistent(stops: [Stop]) -> Bool {
   net_boardings(stops) == 0 and every at, stop in stops {
-    stop.off.count <= net_boardings(stops[..at])
+    stop.off.recorded() <= net_boardings(stops[..at])
       and (stop.head_count is none or stop.head_count == net_boardings(stops[..at + 1]))
   }
 }
 
 pub spec fn is_untouched(stops: [Stop], calls: [Call]) -> Bool {
   calls.size == stops.size and every at, stop in stops {
-    calls[at].off == stop.off.count and calls[at].on == stop.on.count
+    trips.agrees(stop.off, calls[at].off) and trips.agrees(stop.on, calls[at].on)
   }
 }
 
@@ -150,7 +153,8 @@ fn correct_stretch(stops: [Stop], start: Int, end: Int) -> List<Call>? {
   calls
 }
 
-// Returns the cheapest correction, where changing a count by n costs n * n times its weight.
+// Returns the cheapest correction, where changing a count by n costs n * n times its weight, and
+// filling a missing one costs nothing.
 pub fn correct(stops: [Stop]) -> List<Call> {
   claim terminates
   claim if succeeds { is_correction(stops, result) }

@@ -79,6 +79,14 @@ test "of several contradictions, the first is reported" {
   expect correct(stops) fails :left_aboard(100)
 }
 
+test "the counts that were given are corrected if no filling can balance them" {
+  // More boardings at the second stop would only add to the 10 people who never got off.
+  expect loads(stops_of([(0, 40), (10, none), (20, 0)])) == [37, 24, 0]
+
+  // They come too late for the 14 who leave a boat that arrived with 10.
+  expect loads(stops_of([(0, 10), (14, none), (20, 0)])) == [12, 20, 0]
+}
+
 type Few = Int where 0 <= it <= 6
 
 data SmallStop {
@@ -101,6 +109,17 @@ table Trust | reliability: Reliability {
   exact     | :exact
 }
 
+// Returns the corrections of the counts that were given, and leaves out those that were filled in.
+fn given_counts(stops: [Stop], calls: [Call]) -> List<Int> {
+  var counts = List<Int>()
+  for at, stop in stops {
+    if stop.off.count is not none { counts.push(calls[at].off) }
+    if stop.on.count is not none { counts.push(calls[at].on) }
+  }
+
+  counts
+}
+
 // This compares every count, so it checks who takes a tie as well as the cost.
 fn expect_cheapest(stops: [Stop]) {
   if model.correction(stops) is some(calls) {
@@ -110,14 +129,16 @@ fn expect_cheapest(stops: [Stop]) {
   }
 }
 
-test "no other correction is cheaper" (trip: SmallTrip) {
-  expect_cheapest(trip.map(stop => Stop {
+fn small_stops(trip: SmallTrip) -> List<Stop> {
+  trip.map(stop => Stop {
     pier: "P",
     off: Reading { count: stop.off, reliability: stop.off_trust.reliability },
     on: Reading { count: stop.on, reliability: stop.on_trust.reliability },
     head_count: if stop.is_counted { stop.head_count } else { none },
-  }))
+  })
 }
+
+test "no other correction is cheaper" (trip: SmallTrip) { expect_cheapest(small_stops(trip)) }
 
 // With no head counts or exact counters, these are long stretches that often run empty midway.
 test "no other correction of a long stretch is cheaper" (seed: u64) {
@@ -131,6 +152,20 @@ test "no other correction of a long stretch is cheaper" (seed: u64) {
   expect_cheapest(stops)
 }
 
+test "with counts missing, the rest get the cheapest correction" (trip: SmallTrip, seed: u64) {
+  var rng = random.new(seed), stops = small_stops(trip)
+  for edit stop in stops {
+    if rng.below(4) == 0 { stop.off.count = none }
+    if rng.below(4) == 0 { stop.on.count = none }
+  }
+
+  if model.correction(stops) is some(calls) {
+    expect given_counts(stops, correct(stops)) == given_counts(stops, calls)
+  } else {
+    expect correct(stops) fails :left_aboard(_) | :exact_counts(_, _)
+  }
+}
+
 // Equally reliable counters tie most often. This tries every such trip of three stops.
 test "a tie goes to the later counter, in every small trip" {
   for number in 0..3.pow(6) {
@@ -142,17 +177,28 @@ test "a tie goes to the later counter, in every small trip" {
   }
 }
 
-test "counts of real journeys are left untouched" (journeys: List<(Few, Few, u8)>, counted: Few) {
-  var stops = stops_of(List.filled(7, (Count(0), Count(0)))), heads = 0
+test "counts of real journeys are left untouched" (
+  journeys: List<(Few, Few, u8)>,
+  counted: Few,
+  lost: List<(Few, Bool)>,
+) {
+  var counts = List.filled(7, (0, 0)), heads = 0
   for (from, to, people) in journeys {
     if from >= to { continue }
-    stops[from].on.count += people
-    stops[to].off.count += people
+    counts[from].1 += people
+    counts[to].0 += people
     if from <= counted < to { heads += people }
   }
 
+  var stops = stops_of(counts.map(((off, on)) => (Count.of(off), Count.of(on))))
   stops[counted].head_count = heads
-  for at, call in correct(stops) {
-    expect call.off == stops[at].off.count and call.on == stops[at].on.count
+  expect correct(stops).map(call => (call.off, call.on)) == counts
+
+  // The rest are still untouched if some are lost.
+  for (at, is_off) in lost {
+    if is_off { stops[at].off.count = none } else { stops[at].on.count = none }
   }
+
+  expect given_counts(stops, correct(stops))
+    == stops.flat_map(stop => [stop.off, stop.on]).filter_map(reading => reading.count)
 }

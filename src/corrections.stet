@@ -1,7 +1,7 @@
 // Writes the corrected counts, or the reason that a trip has none.
 import csv
 import ./balancing { Call, Contradiction }
-import ./trips { Trip }
+import ./trips { Reading, Trip }
 
 // These begin with the input's columns, so that the output can be read again.
 const columns: List<Text> = [
@@ -11,6 +11,11 @@ const columns: List<Text> = [
 
 // The CSV of the trips that were corrected, and a sentence about each of the others.
 pub data Output { csv: Text, contradictions: List<Text> }
+
+// A count that was filled in has no change.
+fn change_cell(reading: Reading, people: Int) -> Text {
+  if reading.count is some(counted) { "{people - counted}" } else { "" }
+}
 
 fn write_trip(edit writer: csv.Writer, trip: Trip, calls: [Call]) {
   for at, stop in trip.stops {
@@ -24,8 +29,8 @@ fn write_trip(edit writer: csv.Writer, trip: Trip, calls: [Call]) {
       if stop.head_count is some(heads) { "{heads}" } else { "" },
       if trip.distances.get(at) is some(km) { km.text().without_trailing_zeros() } else { "" },
       "{call.load}",
-      "{call.off - stop.off.count}",
-      "{call.on - stop.on.count}",
+      change_cell(stop.off, call.off),
+      change_cell(stop.on, call.on),
     ])
   }
 }

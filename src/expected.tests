@@ -17,10 +17,10 @@ fn reason(trip: Trip) -> Text {
   "no reason"
 }
 
-fn row(trip: Trip, at: Int, off: Int, on: Int) -> Text {
+fn row(trip: Trip, at: Int, off: Int?, on: Int?) -> Text {
   stop = trip.stops[at]
   distance = cell(trip.distances.get(at).map(each => km(each.units)))
-  "{trip.name},{trip.capacity},{stop.pier},{off},{on},{cell(stop.head_count)},{distance}"
+  "{trip.name},{trip.capacity},{stop.pier},{cell(off)},{cell(on)},{cell(stop.head_count)},{distance}"
 }
 
 // Returns the rows of a file of counts.
@@ -38,7 +38,9 @@ pub fn corrected_rows(counted: [Trip]) -> Text {
   for trip in counted {
     for at, call in model.correction(trip.stops) else [] {
       stop = trip.stops[at]
-      changes = "{call.off - stop.off.count},{call.on - stop.on.count}"
+      off_change = stop.off.count.map(count => call.off - count)
+      on_change = stop.on.count.map(count => call.on - count)
+      changes = "{cell(off_change)},{cell(on_change)}"
       text.add("{row(trip, at, call.off, call.on)},{call.load},{changes}\n")
     }
   }
@@ -66,7 +68,7 @@ fn view(trip: Trip, take loads: List<Int>, crowded_at: Int) -> View {
 
 fn old_view(trip: Trip, crowded_at: Int) -> View {
   loads = List.filled_by(trip.distances.size, at => {
-    trip.stops[..at + 1].sum(stop => stop.on.count - stop.off.count)
+    trip.stops[..at + 1].sum(stop => (stop.on.count else 0) - (stop.off.count else 0))
   })
 
   view(trip, loads, crowded_at)

@@ -3,15 +3,16 @@
 import ./balancing { Call }
 import ./trips { Reading, Stop }
 
-// One way to correct the counters so far. `changes` has how far each one's count was moved.
+// One way to correct the counters so far. `changes` has how far each given count was moved.
 data Way { cost: Int, changes: List<Int>, counts: List<Int> }
 
 // Returns none if the counter can't be corrected to that number.
 fn cost_of(reading: Reading, people: Int) -> Int? {
   if people < 0 { return none }
+  count = reading.count else return 0
   match reading.reliability {
-    :weighted(weight) => weight * (people - reading.count).pow(2)
-    :exact => if people == reading.count { 0 } else { none }
+    :weighted(weight) => weight * (people - count).pow(2)
+    :exact => if people == count { 0 } else { none }
   }
 }
 
@@ -25,7 +26,8 @@ fn step(ways: [Way?], reading: Reading, sign: Int) -> List<Way?> {
       people = sign * (after - before)
       cost = way.cost + (cost_of(reading, people) else continue)
       if best is some(rival) and rival.cost < cost { continue }
-      changes = way.changes + [(people - reading.count).abs()]
+      var changes = way.changes
+      if reading.count is some(count) { changes.push((people - count).abs()) }
       if best is some(rival) and rival.cost == cost and rival.changes < changes { continue }
       best = Way { cost, changes, counts: way.counts + [people] }
     }
@@ -34,11 +36,15 @@ fn step(ways: [Way?], reading: Reading, sign: Int) -> List<Way?> {
   })
 }
 
+// No cheapest correction needs more people than were counted in all.
+fn all_counted(stops: [Stop]) -> Int {
+  stops.sum(stop => (stop.on.count else 0) + (stop.off.count else 0) + (stop.head_count else 0))
+}
+
 // Returns the cheapest correction, or none if there isn't any.
 pub fn correction(stops: [Stop]) -> List<Call>? {
-  most_aboard = stops.sum(stop => stop.on.count + stop.off.count + (stop.head_count else 0))
   var ways: List<Way?> = [Way { cost: 0, changes: [], counts: [] }]
-  ways.grow_by(most_aboard, none)
+  ways.grow_by(all_counted(stops), none)
   for stop in stops {
     ways = step(step(ways, stop.off, -1), stop.on, 1)
     if stop.head_count is some(heads) {

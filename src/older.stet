@@ -17,10 +17,11 @@ pub fn correct(trip: Trip) -> Answer {
   claim if succeeds { result.loads.size == trip.distances.size }
   claim if succeeds { 0 <= result.busiest < result.loads.size }
 
-  // Python is given the trip's counts as they were read, and its answer is passed on unchanged.
+  // Python is given the trip's counts as they were read, with 0 for a missing one, and its answer
+  // is passed on unchanged.
   claim before LastPier.correct(on, off) {
-    on == trip.stops.map(stop => Int(stop.on.count))
-      and off == trip.stops.map(stop => Int(stop.off.count))
+    on == trip.stops.map(stop => Int(stop.on.count else 0))
+      and off == trip.stops.map(stop => Int(stop.off.count else 0))
   }
 
   // It's asked just once, so there's no other answer to choose.
@@ -29,8 +30,8 @@ pub fn correct(trip: Trip) -> Answer {
     any LastPier.correct(_, _) returned given { given == result }
   }
 
-  boardings = trip.stops.map(stop => Int(stop.on.count))
-  departures = trip.stops.map(stop => Int(stop.off.count))
+  boardings = trip.stops.map(stop => Int(stop.on.recorded()))
+  departures = trip.stops.map(stop => Int(stop.off.recorded()))
 
   // The call panics if Python's process ends, or if its answer has the wrong type.
   answer = tasks.isolated(() => LastPier.correct(boardings, departures)) catch e {

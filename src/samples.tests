@@ -2,7 +2,7 @@
 import ./trips { Count, Kilometers, Reading, Stop, Trip }
 
 // Returns a stop for each pair of departures and boardings. All counters are equally reliable.
-pub fn stops_of(counts: [(Count, Count)]) -> List<Stop> {
+pub fn stops_of(counts: [(Count?, Count?)]) -> List<Stop> {
   List.filled_by(counts.size, at => Stop {
     pier: "P{at}",
     off: Reading { count: counts[at].0, reliability: :weighted(1) },
@@ -11,7 +11,7 @@ pub fn stops_of(counts: [(Count, Count)]) -> List<Stop> {
 }
 
 // Returns a trip on a boat for 100 people, with crossings of 1 km.
-pub fn trip_of(counts: [(Count, Count)]) -> Trip {
+pub fn trip_of(counts: [(Count?, Count?)]) -> Trip {
   distance: Kilometers = 1
   distances = List.filled(counts.size - 1, distance)
   Trip { name: "T", capacity: 100, stops: stops_of(counts), distances }

@@ -13,15 +13,15 @@ pub data Flow { direction: Direction, reading: Reading }
 // Returns how much the flow changes the load, as it was counted.
 pub fn Flow.change(self) -> Int {
   match @direction {
-    :off => -@reading.count
-    :on => @reading.count
+    :off => -@reading.recorded()
+    :on => @reading.recorded()
   }
 }
 
-// No count is negative, and an exact one stays as it is.
+// No count is negative, and an exact one stays as it is, unless it's missing.
 pub spec fn allows(flow: Flow, before: Int, after: Int) -> Bool {
   people = if flow.direction == :on { after - before } else { before - after }
-  people >= 0 and (flow.reading.reliability != :exact or people == flow.reading.count)
+  people >= 0 and (flow.reading.reliability != :exact or trips.agrees(flow.reading, people))
 }
 
 pub spec fn connects(flows: [Flow], start: Int, end: Int, loads: [Int]) -> Bool {
@@ -79,12 +79,38 @@ pub spec fn is_as_counted(flows: [Flow], loads: [Int]) -> Bool {
     and every at in 0..flows.size { loads[at + 1] == loads[at] + flows[at].change() }
 }
 
-// Returns what the flow can do to close a gap, which is positive if the load has to rise. A count
-// can grow by the whole gap, but can only shrink to 0.
+// A gap is positive if the load has to rise.
+fn Flow.grows_to_close(self, gap: Int) -> Bool { (@direction == :on) == (gap > 0) }
+
+fn Flow.closes_for_free(self, gap: Int) -> Bool { @reading.count is none and @grows_to_close(gap) }
+
+// Returns what the flow can do to close a gap. A count can grow by the whole gap, but can only
+// shrink to 0.
 fn Flow.taker(self, gap: Int) -> Taker {
   :weighted(weight) = @reading.reliability else return Taker { weight: 1, room: 0 }
-  grows = (@direction == :on) == (gap > 0)
-  Taker { weight, room: if grows { gap.abs() } else { @reading.count } }
+  Taker { weight, room: if @grows_to_close(gap) { gap.abs() } else { @reading.recorded() } }
+}
+
+// Returns a missing count that can take the whole gap. Any would be as cheap, but the first
+// boardings or the last departures keep the loads highest. With another, `settle` might split a
+// stretch at one blank after another, in quadratic time.
+fn free_flow(flows: [Flow], gap: Int) -> Size? {
+  if gap > 0 {
+    flows.find_where(flow => flow.closes_for_free(gap))
+  } else {
+    flows.find_last_where(flow => flow.closes_for_free(gap))
+  }
+}
+
+// Returns how much of the gap each flow takes, or none if they can't close it.
+fn portions_of(flows: [Flow], gap: Int) -> List<Int>? {
+  if free_flow(flows, gap) is some(free) {
+    var portions = List.filled(flows.size, 0)
+    portions[free] = gap.abs()
+    return portions
+  }
+
+  shares.split(gap.abs(), flows.map(flow => flow.taker(gap)))
 }
 
 // Returns the cheapest loads from `start` to `end`, even if some are negative.
@@ -97,9 +123,9 @@ fn spread(flows: [Flow], start: Int, end: Int) -> List<Int>? {
   }
 
   gap = end - start - flows.sum(flow => flow.change())
-  takers = flows.map(flow => flow.taker(gap))
+  spec takers = flows.map(flow => flow.taker(gap))
   proof correction_needs_room(flows, start, end, gap, takers)
-  portions = try shares.split(gap.abs(), takers)
+  portions = try portions_of(flows, gap)
   var loads: List<Int> = [start]
   for at, flow in flows {
     invariant loads[at]

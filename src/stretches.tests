@@ -1,10 +1,10 @@
 import ./trips { Count, Reliability }
 
-fn on(count: Count, reliability: Reliability = :weighted(1)) -> Flow {
+fn on(count: Count?, reliability: Reliability = :weighted(1)) -> Flow {
   Flow { direction: :on, reading: Reading { count, reliability } }
 }
 
-fn off(count: Count, reliability: Reliability = :weighted(1)) -> Flow {
+fn off(count: Count?, reliability: Reliability = :weighted(1)) -> Flow {
   Flow { direction: :off, reading: Reading { count, reliability } }
 }
 
@@ -34,4 +34,20 @@ test "an exact count is kept, or there's no correction" {
   expect settle([on(50, :exact), off(44)], 0, 0) == [0, 50, 0]
   expect settle([on(50, :exact), off(44, :exact)], 0, 0) is none
   expect settle([on(5, :exact), off(6, :exact), on(1)], 0, 0) is none
+}
+
+test "a missing count takes a whole gap that it can close, even if its counter is exact" {
+  reliability = each(Reliability.exact, :weighted(100))
+  expect settle([on(40), on(none, reliability), off(55)], 0, 0) == [0, 40, 55, 0]
+  expect settle([on(40), off(none, reliability), off(25)], 0, 0) == [0, 40, 25, 0]
+}
+
+test "a missing count can't go below 0 to close a gap" {
+  expect settle([on(50), on(none), off(44)], 0, 0) == [0, 47, 47, 0]
+  expect settle([on(50, :exact), on(none), off(44, :exact)], 0, 0) is none
+}
+
+test "a gap goes to the missing count that keeps the loads highest" {
+  expect spread([on(none), off(1), on(none), off(1)], 0, 0) == [0, 2, 1, 1, 0]
+  expect spread([on(1), off(none), on(1), off(none)], 0, 0) == [0, 1, 1, 2, 0]
 }

@@ -28,13 +28,23 @@ pub Reliability is Shown, FromText {
   }
 }
 
-// What one counter reported at one stop.
-pub data Reading { count: Count, reliability: Reliability }
+// What one counter reported at one stop. A dead counter's count is missing.
+pub data Reading { count: Count?, reliability: Reliability }
 
-// What it costs to correct a reading to `people`. An exact one can't be changed, so it has no cost.
+// Returns how many people the counter recorded, which is nobody if it was dead.
+pub fn Reading.recorded(self) -> Count { @count else 0 }
+
+// The number is the count that was given, or else none was.
+pub spec fn agrees(reading: Reading, people: Int) -> Bool {
+  reading.count is none or people == reading.recorded()
+}
+
+// What it costs to correct a reading to `people`. An exact one can't be changed, so it has no cost,
+// and a missing one is filled for nothing.
 pub spec fn cost_of(reading: Reading, people: Int) -> Int {
+  count = reading.count else return 0
   :weighted(weight) = reading.reliability else return 0
-  weight * (people - reading.count) * (people - reading.count)
+  weight * (people - count) * (people - count)
 }
 
 // People get off before others get on. A head count is taken after both, as the boat leaves.

@@ -72,7 +72,7 @@ proof fn stretch_can_be_corrected(stops: [Stop], first: Int, last: Int, start: I
 // The stretch's counts are consistent with its loads at both ends.
 spec fn adds_up(stops: [Stop], start: Int, end: Int) -> Bool {
   start + net_boardings(stops) == end
-    and every at, stop in stops { stop.off.count <= start + net_boardings(stops[..at]) }
+    and every at, stop in stops { stop.off.recorded() <= start + net_boardings(stops[..at]) }
 }
 
 proof fn stretch_adds_up(stops: [Stop], first: Int, last: Int, start: Int, end: Int) {
@@ -85,7 +85,7 @@ proof fn flows_total(stops: [Stop], flows: [Flow], done: Int) {
   claim flows[..2 * done].sum(flow => flow.change()) == net_boardings(stops[..done])
   claim if done < stops.size {
     flows[..2 * done + 1].sum(flow => flow.change())
-      == net_boardings(stops[..done]) - stops[done].off.count
+      == net_boardings(stops[..done]) - stops[done].off.recorded()
   }
 
   if done > 0 { flows_total(stops, flows, done - 1) }

@@ -8,7 +8,7 @@ pub proof fn is_witness(flows: [Flow], start: Int, end: Int, candidate: Candidat
 
 spec fn room(flow: Flow, gap: Int) -> Int {
   if flow.reading.reliability == :exact { return 0 }
-  if (flow.direction == :on) == (gap > 0) { gap.abs() } else { flow.reading.count }
+  if (flow.direction == :on) == (gap > 0) { gap.abs() } else { flow.reading.recorded() }
 }
 
 // Unless one flow has room for the whole gap, no correction moves the load by more than the room.
