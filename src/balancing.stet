@@ -2,7 +2,7 @@
 import ./stretches { Flow }
 import ./trips { Reading, Stop }
 
-part proofs/balancing, proofs/cheapest_trip
+part filling, proofs/balancing, proofs/cheapest_trip
 
 // The corrected counts at a stop, and the load as the boat leaves it.
 pub data Call { off: Int, on: Int, load: Int }
@@ -154,7 +154,7 @@ fn correct_stretch(stops: [Stop], start: Int, end: Int) -> List<Call>? {
 }
 
 // Returns the cheapest correction, where changing a count by n costs n * n times its weight, and
-// filling a missing one costs nothing.
+// filling a missing one costs nothing. Of the ways to fill those, it takes the lowest loads.
 pub fn correct(stops: [Stop]) -> List<Call> {
   claim terminates
   claim if succeeds { is_correction(stops, result) }
@@ -204,6 +204,7 @@ pub fn correct(stops: [Stop]) -> List<Call> {
     start = end
   }
 
-  proof loads_add_up(stops, calls)
-  calls
+  lowest = lowest_filling(stops, calls)
+  proof loads_add_up(stops, lowest)
+  lowest
 }

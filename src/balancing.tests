@@ -87,6 +87,23 @@ test "the counts that were given are corrected if no filling can balance them" {
   expect loads(stops_of([(0, 10), (14, none), (20, 0)])) == [12, 20, 0]
 }
 
+test "missing counts are filled to give the lowest loads" {
+  expect loads(stops_of([(0, 30), (0, none), (40, none), (50, 0)])) == [30, 40, 50, 0]
+  expect loads(stops_of([(0, 60), (none, 25), (15, 0), (none, 0)])) == [60, 25, 10, 0]
+}
+
+test "where a pier lacks both counts, at least one is filled with 0" {
+  (last_off, off, on): (Count, Int, Int) = each((25, 15, 0), (40, 0, 0), (55, 0, 15))
+  expect correct(stops_of([(0, 40), (none, none), (last_off, 0)]))[1]
+    == Call { off, on, load: last_off }
+}
+
+test "a trip with no counts at all is empty, except where heads were counted" {
+  var stops = stops_of([(none, none), (none, none), (none, none), (none, none)])
+  stops[1].head_count = 7
+  expect loads(stops) == [0, 7, 0, 0]
+}
+
 type Few = Int where 0 <= it <= 6
 
 data SmallStop {
@@ -107,17 +124,6 @@ table Trust | reliability: Reliability {
   fine      | :weighted(10)
   best      | :weighted(100)
   exact     | :exact
-}
-
-// Returns the corrections of the counts that were given, and leaves out those that were filled in.
-fn given_counts(stops: [Stop], calls: [Call]) -> List<Int> {
-  var counts = List<Int>()
-  for at, stop in stops {
-    if stop.off.count is not none { counts.push(calls[at].off) }
-    if stop.on.count is not none { counts.push(calls[at].on) }
-  }
-
-  counts
 }
 
 // This compares every count, so it checks who takes a tie as well as the cost.
@@ -152,24 +158,22 @@ test "no other correction of a long stretch is cheaper" (seed: u64) {
   expect_cheapest(stops)
 }
 
-test "with counts missing, the rest get the cheapest correction" (trip: SmallTrip, seed: u64) {
+test "any counts may be missing" (trip: SmallTrip, seed: u64) {
   var rng = random.new(seed), stops = small_stops(trip)
   for edit stop in stops {
     if rng.below(4) == 0 { stop.off.count = none }
     if rng.below(4) == 0 { stop.on.count = none }
   }
 
-  if model.correction(stops) is some(calls) {
-    expect given_counts(stops, correct(stops)) == given_counts(stops, calls)
-  } else {
-    expect correct(stops) fails :left_aboard(_) | :exact_counts(_, _)
-  }
+  expect_cheapest(stops)
 }
 
-// Equally reliable counters tie most often. This tries every such trip of three stops.
+// Equally reliable counters tie most often. This tries every such trip of three stops, with counts
+// that are 0, 1, 2 or missing.
 test "a tie goes to the later counter, in every small trip" {
-  for number in 0..3.pow(6) {
-    counts = List.filled_by(6, at => Count(number / 3.pow(at) % 3))
+  choices: List<Count?> = [0, 1, 2, none]
+  for number in 0..4.pow(6) {
+    counts = List.filled_by(6, at => choices[number / 4.pow(at) % 4])
     var stops = stops_of([(counts[0], counts[1]), (counts[2], counts[3]), (counts[4], counts[5])])
     expect_cheapest(stops)
     stops[1].head_count = 1
@@ -199,6 +203,8 @@ test "counts of real journeys are left untouched" (
     if is_off { stops[at].off.count = none } else { stops[at].on.count = none }
   }
 
-  expect given_counts(stops, correct(stops))
-    == stops.flat_map(stop => [stop.off, stop.on]).filter_map(reading => reading.count)
+  for at, call in correct(stops) {
+    expect stops[at].off.count is none or call.off == counts[at].0
+    expect stops[at].on.count is none or call.on == counts[at].1
+  }
 }

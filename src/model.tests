@@ -41,8 +41,8 @@ fn all_counted(stops: [Stop]) -> Int {
   stops.sum(stop => (stop.on.count else 0) + (stop.off.count else 0) + (stop.head_count else 0))
 }
 
-// Returns the cheapest correction, or none if there isn't any.
-pub fn correction(stops: [Stop]) -> List<Call>? {
+// Returns each stop's departures and then its boardings, in one of the cheapest corrections.
+fn cheapest_counts(stops: [Stop]) -> List<Int>? {
   var ways: List<Way?> = [Way { cost: 0, changes: [], counts: [] }]
   ways.grow_by(all_counted(stops), none)
   for stop in stops {
@@ -54,13 +54,58 @@ pub fn correction(stops: [Stop]) -> List<Call>? {
     }
   }
 
-  best = try ways[0]
-  var calls = List<Call>(), load = 0
-  for at in 0..stops.size {
-    (off, on) = (best.counts[2 * at], best.counts[2 * at + 1])
-    load += on - off
-    calls.push(Call { off, on, load })
+  (try ways[0]).counts
+}
+
+// Returns whether any filling takes the boat from one load to the other at this stop. `off` and
+// `on` are the corrected counts.
+fn can_pass(stop: Stop, off: Int, on: Int, before: Int, after: Int) -> Bool {
+  if stop.head_count is some(heads) and heads != after { return false }
+  for staying in 0..=min(before, after) {
+    off_fits = stop.off.count is none or before - staying == off
+    on_fits = stop.on.count is none or after - staying == on
+    if off_fits and on_fits { return true }
   }
 
-  calls
+  false
+}
+
+// Returns all of the loads up to `limit` that some filling has, before each stop and after the
+// last.
+fn possible_loads(stops: [Stop], counts: [Int], limit: Int) -> List<List<Int>> {
+  var loads: List<List<Int>> = [[0]]
+  for at, stop in stops {
+    reached = List.filled_by(limit + 1, load => load).filter(after => {
+      loads[at].any(before => can_pass(stop, counts[2 * at], counts[2 * at + 1], before, after))
+    })
+
+    loads.push(reached)
+  }
+
+  // Only keep those from which the boat can end empty.
+  loads[stops.size].retain(load => load == 0)
+  for at, stop in reverse stops {
+    loads[at] = loads[at].filter(before => {
+      loads[at + 1].any(after => can_pass(stop, counts[2 * at], counts[2 * at + 1], before, after))
+    })
+  }
+
+  loads
+}
+
+// Returns the cheapest correction with its lowest filling, or none if there isn't any.
+pub fn correction(stops: [Stop]) -> List<Call>? {
+  counts = try cheapest_counts(stops)
+  loads = possible_loads(stops, counts, all_counted(stops)).map(possible => possible[0])
+  List.filled_by(stops.size, at => {
+    rise = loads[at + 1] - loads[at]
+    (off, on) = match (stops[at].off.count, stops[at].on.count) {
+      (some(_), some(_)) => (counts[2 * at], counts[2 * at + 1])
+      (some(_), none) => (counts[2 * at], counts[2 * at] + rise)
+      (none, some(_)) => (counts[2 * at + 1] - rise, counts[2 * at + 1])
+      (none, none) => if rise > 0 { (0, rise) } else { (-rise, 0) }
+    }
+
+    Call { off, on, load: loads[at + 1] }
+  })
 }

@@ -1,0 +1,54 @@
+// Fills in the missing counts of a trip whose other counts have been corrected.
+//
+// Each stop only ties the loads on its two sides. So one sweep along the route and one back find
+// every load's bound, and all of the loads can be at their bounds at once.
+part of balancing
+
+// Returns the corrected count, or none if it's missing, and so is still free.
+fn held(reading: Reading, people: Int) -> Int? {
+  if reading.count is none { none } else { people }
+}
+
+// Returns the fewest people on one side of a stop, if at least `near` are on the other. Going along
+// the route, departures are removed and boardings added. Going back, it's the other way around.
+fn fewest_across(near: Int, removed: Int?, added: Int?) -> Int {
+  staying = if removed is some(people) { max(near - people, 0) } else { 0 }
+  staying + (added else 0)
+}
+
+// Returns the lowest load before each stop, and after the last.
+fn lowest_loads(stops: [Stop], calls: [Call]) -> List<Int> {
+  var loads: List<Int> = [0]
+  for at, stop in stops {
+    (off, on) = (held(stop.off, calls[at].off), held(stop.on, calls[at].on))
+    loads.push(
+      if stop.head_count is some(heads) { heads } else { fewest_across(loads[at], off, on) }
+    )
+  }
+
+  for at, stop in reverse stops {
+    (off, on) = (held(stop.off, calls[at].off), held(stop.on, calls[at].on))
+    loads[at] = max(loads[at], fewest_across(loads[at + 1], on, off))
+  }
+
+  loads
+}
+
+// Returns the call with its missing counts filled in to join these two loads.
+fn filled(stop: Stop, call: Call, before: Int, after: Int) -> Call {
+  staying = if stop.off.count is not none {
+    before - call.off
+  } else if stop.on.count is not none {
+    after - call.on
+  } else {
+    min(before, after)  // This makes one of the two counts 0.
+  }
+
+  Call { off: before - staying, on: after - staying, load: after }
+}
+
+// Fills in the missing counts again, in the way that gives the lowest load on every crossing.
+fn lowest_filling(stops: [Stop], calls: [Call]) -> List<Call> {
+  loads = lowest_loads(stops, calls)
+  List.filled_by(stops.size, at => filled(stops[at], calls[at], loads[at], loads[at + 1]))
+}
