@@ -14,8 +14,8 @@ data Row {
   trip: Name,
   capacity: Capacity,
   pier: Name,
-  off: Count,
-  on: Count,
+  off: Count?,
+  on: Count?,
   head_count: Count?,
   km_to_next: Kilometers?,
 }

@@ -35,6 +35,19 @@ test "each cell reaches its place in the trip" {
   ]
 }
 
+test "a blank count is missing, and isn't 0" {
+  blank = each("", " \t", `""`, `" "`)
+  stops = read("t,9,A,0,{blank},,1\nt,9,B,{blank},0,,\n")[0].stops
+  expect stops[0].off.count == 0 and stops[0].on.count is none
+  expect stops[1].off.count is none and stops[1].on.count == 0
+}
+
+test "a column of counts can't be left out, and nor can a row's cells" {
+  name = each("off", "on")
+  expect read_trips(header.replace(",{name},", ","), piers()) fails MissingColumn { .. }
+  expect read("t,9,A,0,1,,1\nt,9,B{each("", ",", ",,", ",,,")}") fails csv.ParseError { .. }
+}
+
 test "trips keep their order, and may call at a pier twice" {
   found = read("z,9,A,0,1,,1\nz,9,B,0,0,,1\nz,9,A,1,0,,\na,8,B,0,1,,1\na,8,A,1,0,,")
   expect found.map(trip => "{trip.name} {trip.stops.size}") == ["z 3", "a 2"]
@@ -150,7 +163,10 @@ test "a cell that's out of range is refused" {
   (row, column) = each(
     ("t,9,A,-1,1,,1", "off"),
     ("t,9,A,0,1000001,,1", "on"),
-    ("t,9,A,0,,,1", "on"),
+    ("t,9,A,?,,,1", "off"),
+    ("t,9,A,,NA,,1", "on"),
+    ("t,9,A,-,1,,1", "off"),
+    ("t,,A,0,1,,1", "capacity"),
     ("t,9,A,0,1.5,,1", "on"),
     ("t,9,A,0,1,-1,1", "head_count"),
     ("t,9,A,0,1,1000001,1", "head_count"),

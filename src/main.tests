@@ -211,6 +211,7 @@ const distances: List<Kilometers> = [0, 0.125, 1, 2.5]
 // The numbers are small, so that ties, empty boats and head counts of 0 are common.
 fn random_trip(edit rng: random.Rng, take name: Text) -> Trip {
   var stops = List<Stop>()
+  has_blanks = rng.below(2) == 0
   for _ in 0..2 + rng.below(4) {
     pier = Pier.all[rng.below(Pier.all.size)]
     stops.push(Stop {
@@ -219,6 +220,11 @@ fn random_trip(edit rng: random.Rng, take name: Text) -> Trip {
       on: Reading { count: rng.below(6), reliability: pier.on },
       head_count: if rng.below(5) == 0 { rng.below(4) } else { none },
     })
+  }
+
+  for edit stop in stops {
+    if has_blanks and rng.below(3) == 0 { stop.off.count = none }
+    if has_blanks and rng.below(3) == 0 { stop.on.count = none }
   }
 
   lengths = List.filled_by(stops.size - 1, _ => distances[rng.below(distances.size)])
