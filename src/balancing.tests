@@ -104,6 +104,23 @@ test "a trip with no counts at all is empty, except where heads were counted" {
   expect loads(stops) == [0, 7, 0, 0]
 }
 
+fn highest(stops: [Stop]) -> List<Int?> { highest_loads(stops, correct(stops)) }
+
+test "a load is unlimited between missing boardings and later missing departures" {
+  expect highest(stops_of([(0, 20), (5, none), (none, 10), (40, 0)])) == [20, none, 40, 0]
+
+  // The other way around, the counts on each side limit it.
+  expect highest(stops_of([(0, 20), (none, 5), (10, none), (40, 0)])) == [20, 25, 40, 0]
+}
+
+test "a head count settles the loads that the counts join it to" {
+  var stops = stops_of([(0, none), (2, 3), (none, 1), (4, 0)])
+  expect loads(stops) == [2, 3, 4, 0] and highest(stops) == [none, none, 4, 0]
+
+  stops[1].head_count = 9
+  expect loads(stops) == [8, 9, 4, 0] and highest(stops) == [8, 9, 4, 0]
+}
+
 type Few = Int where 0 <= it <= 6
 
 data SmallStop {
@@ -126,10 +143,12 @@ table Trust | reliability: Reliability {
   exact     | :exact
 }
 
-// This compares every count, so it checks who takes a tie as well as the cost.
+// This compares every count, so it checks who takes a tie as well as the cost, and every
+// highest load.
 fn expect_cheapest(stops: [Stop]) {
   if model.correction(stops) is some(calls) {
     expect correct(stops) == calls
+    expect highest_loads(stops, calls) == model.highest_loads(stops)
   } else {
     expect correct(stops) fails :left_aboard(_) | :exact_counts(_, _)
   }

@@ -6,7 +6,7 @@ import ./trips { Reading, Trip }
 // These begin with the input's columns, so that the output can be read again.
 const columns: List<Text> = [
   "trip", "capacity", "pier", "off", "on", "head_count", "km_to_next", "load", "off_change",
-  "on_change",
+  "on_change", "highest_load",
 ]
 
 // The CSV of the trips that were corrected, and a sentence about each of the others.
@@ -18,6 +18,7 @@ fn change_cell(reading: Reading, people: Int) -> Text {
 }
 
 fn write_trip(edit writer: csv.Writer, trip: Trip, calls: [Call]) {
+  highest = balancing.highest_loads(trip.stops, calls)
   for at, stop in trip.stops {
     call = calls[at]
     writer.write_row([
@@ -31,6 +32,7 @@ fn write_trip(edit writer: csv.Writer, trip: Trip, calls: [Call]) {
       "{call.load}",
       change_cell(stop.off, call.off),
       change_cell(stop.on, call.on),
+      if highest[at] is some(most) { "{most}" } else { "unlimited" },
     ])
   }
 }

@@ -36,12 +36,14 @@ pub fn counted_rows(counted: [Trip]) -> Text {
 pub fn corrected_rows(counted: [Trip]) -> Text {
   var text = ""
   for trip in counted {
+    highest = model.highest_loads(trip.stops)
     for at, call in model.correction(trip.stops) else [] {
       stop = trip.stops[at]
       off_change = stop.off.count.map(count => call.off - count)
       on_change = stop.on.count.map(count => call.on - count)
       changes = "{cell(off_change)},{cell(on_change)}"
-      text.add("{row(trip, at, call.off, call.on)},{call.load},{changes}\n")
+      most = if highest[at] is none { "unlimited" } else { cell(highest[at]) }
+      text.add("{row(trip, at, call.off, call.on)},{call.load},{changes},{most}\n")
     }
   }
 

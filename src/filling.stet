@@ -52,3 +52,28 @@ fn lowest_filling(stops: [Stop], calls: [Call]) -> List<Call> {
   loads = lowest_loads(stops, calls)
   List.filled_by(stops.size, at => filled(stops[at], calls[at], loads[at], loads[at + 1]))
 }
+
+// As `fewest_across`, but returns the most people, if at most `near` are on the other side. For
+// both of those, none means that there's no limit.
+fn most_across(near: Int?, removed: Int?, added: Int?) -> Int? {
+  (try near) - (removed else 0) + (try added)
+}
+
+// Returns the highest load that any filling has as the boat leaves each stop, or none where there's
+// no limit.
+pub fn highest_loads(stops: [Stop], calls: [Call]) -> List<Int?> {
+  var loads: List<Int?> = [0]
+  for at, stop in stops {
+    (off, on) = (held(stop.off, calls[at].off), held(stop.on, calls[at].on))
+    loads.push(if stop.head_count is some(heads) { heads } else { most_across(loads[at], off, on) })
+  }
+
+  loads[stops.size] = 0
+  for at, stop in reverse stops {
+    (off, on) = (held(stop.off, calls[at].off), held(stop.on, calls[at].on))
+    most = most_across(loads[at + 1], on, off) else continue
+    loads[at] = if loads[at] is some(limit) { min(limit, most) } else { most }
+  }
+
+  loads[1..]
+}

@@ -15,7 +15,7 @@ const counters = """
   """
 
 const header = "trip,capacity,pier,off,on,head_count,km_to_next"
-const corrected_header = "{header},load,off_change,on_change"
+const corrected_header = "{header},load,off_change,on_change,highest_load"
 
 // Runs a test's commands on a machine that has the files `counters` and `counts`.
 fn with_counts(rows: Str, scene: fn()) {
@@ -29,9 +29,9 @@ const uneven = "t,80,A,0,50,,1.5\nt,80,B,10,30,,2\nt,80,C,58,0,,\n"
 test "correct prints each stop's counts, load and changes" with scenarios {
   expected = """
     {corrected_header}
-    t,80,A,0,48,,1.5,48,0,-2
-    t,80,B,14,26,,2,60,4,-4
-    t,80,C,60,0,,,0,2,0
+    t,80,A,0,48,,1.5,48,0,-2,48
+    t,80,B,14,26,,2,60,4,-4,60
+    t,80,C,60,0,,,0,2,0,0
 
     """
 
@@ -44,8 +44,8 @@ test "correcting the output again changes nothing" with scenarios {
   rows = `"t, late",80,A,0,50,47,1.5` + "\n" + `"t, late",80,B,10,0,,`
   expected = """
     {corrected_header}
-    "t, late",80,A,0,47,47,1.5,47,0,0
-    "t, late",80,B,47,0,,,0,0,0
+    "t, late",80,A,0,47,47,1.5,47,0,0,47
+    "t, late",80,B,47,0,,,0,0,0,0
 
     """
 
@@ -67,7 +67,7 @@ test "contradictory trips are explained and left out, and the rest are corrected
     short,9,Gate,5,0,,
     """
 
-  stdout = "{corrected_header}\nfine,9,A,0,5,,1,5,0,0\nfine,9,B,5,0,,,0,0,0\n"
+  stdout = "{corrected_header}\nfine,9,A,0,5,,1,5,0,0,5\nfine,9,B,5,0,,,0,0,0,0\n"
   stderr = """
     ferry: trip gate is contradictory: the exact counts can't lead from an empty boat at Gate to the head count of 6 at Gate
     ferry: trip left is contradictory: a head count leaves 2 aboard after the last pier

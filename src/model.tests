@@ -109,3 +109,14 @@ pub fn correction(stops: [Stop]) -> List<Call>? {
     Call { off, on, load: loads[at + 1] }
   })
 }
+
+// Returns the highest load after each stop, or none where there's no limit. A load that has a limit
+// is at most all of the held counts together, and one that hasn't can be more.
+pub fn highest_loads(stops: [Stop]) -> List<Int?> {
+  counts = cheapest_counts(stops) else return []
+  all_held = counts.sum() + stops.sum(stop => stop.head_count else 0)
+  possible_loads(stops, counts, 2 * all_held + 1)[1..].map(possible => {
+    most = possible[possible.size - 1]
+    if most > all_held { none } else { some(most) }
+  })
+}

@@ -31,8 +31,8 @@ t,60,B,44,0,,
 END
 
 expect_exit 0 "$PROGRAM" correct counts counters
-expect_text out 't,60,A,0,46,,2,46,0,-4'
-expect_text out 't,60,B,46,0,,,0,2,0'
+expect_text out 't,60,A,0,46,,2,46,0,-4,46'
+expect_text out 't,60,B,46,0,,,0,2,0,0'
 
 expect_exit 0 "$PROGRAM" compare counts counters
 expect_text out 'Old:  busiest A - B with 50, crowded, 100 passenger-km'
