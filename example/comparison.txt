@@ -38,5 +38,7 @@ Trips whose crowding status changes (crowded from 80%): 2
   0715  crowded (107 of 120)  ->  comfortable (93 of 120)
   1700  crowded (113 of 120)  ->  over capacity (124 of 120)
 
+Trips with uncertain loads: 0
+
 Contradictory trips: 1
   1815  the exact counts can't lead from an empty boat at Harbour to the head count of 55 at Harbour

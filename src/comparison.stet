@@ -11,11 +11,16 @@ pub table Crowding | label: Str {
   over_capacity    | "over capacity"
 }
 
-// One correction's view of a trip. `loads` has the people aboard on each crossing.
+// One correction's view of a trip. `loads` has the people aboard on each crossing, and where the
+// newer correction can't know that, the fewest.
 pub data Version { loads: List<Int>, busiest: Size, passenger_meters: i128, crowding: Crowding }
   where busiest < loads.size
 
-pub type Outcome = corrected(Version) | contradictory(Contradiction)
+// The most people that any filling of the missing counts puts on each crossing, the greatest of
+// those, and the status at that load. A load is none if it's unlimited.
+pub data Highest { loads: List<Int?>, peak: Int?, crowding: Crowding }
+
+pub type Outcome = corrected(Version, Highest) | contradictory(Contradiction)
 pub data Comparison { trip: Trip, before: Version, after: Outcome }
 
 pub fn Version.peak(self) -> Int { @loads[@busiest] }
@@ -62,11 +67,30 @@ fn version(trip: Trip, take loads: List<Int>, busiest: Size, crowded_at: Percent
   }
 }
 
+// Returns the greatest of the loads, or none if any is unlimited.
+fn peak_of(loads: [Int?]) -> Int? {
+  var peak = 0
+  for load in loads { peak = max(peak, try load) }
+  peak
+}
+
+fn highest(trip: Trip, take loads: List<Int?>, crowded_at: Percent) -> Highest {
+  peak = peak_of(loads)
+  status = if peak is some(load) {
+    crowding(load, trip.capacity, crowded_at)
+  } else {
+    :over_capacity
+  }
+
+  Highest { loads, peak, crowding: status }
+}
+
 fn newer_outcome(trip: Trip, crowded_at: Percent) -> Outcome {
   calls = balancing.correct(trip.stops) catch contradiction { return :contradictory(contradiction) }
   loads = calls[..trip.distances.size].map(call => call.load)
   busiest = loads.find_max_by(load => load) else panic("a trip has a crossing")
-  :corrected(version(trip, loads, busiest, crowded_at))
+  most = balancing.highest_loads(trip.stops, calls)[..trip.distances.size]
+  :corrected(version(trip, loads, busiest, crowded_at), highest(trip, most, crowded_at))
 }
 
 pub fn compare(take trip: Trip, crowded_at: Percent) -> Comparison {
@@ -86,21 +110,21 @@ pub fn compare(take trip: Trip, crowded_at: Percent) -> Comparison {
 
   // The new version has the correction's loads, unless the trip has no correction.
   claim if succeeds {
-    (result.after is :corrected(_)) == balancing.can_be_corrected(result.trip.stops)
+    (result.after is :corrected(_, _)) == balancing.can_be_corrected(result.trip.stops)
   }
 
-  claim if succeeds and result.after is :corrected(newer) {
+  claim if succeeds and result.after is :corrected(newer, _) {
     every at, load in newer.loads { load == balancing.correct(result.trip.stops)[at].load }
   }
 
   // Both versions are judged at the threshold that was given.
   claim if succeeds { describes(result.before, result.trip, crowded_at) }
-  claim if succeeds and result.after is :corrected(newer) {
+  claim if succeeds and result.after is :corrected(newer, _) {
     describes(newer, result.trip, crowded_at)
   }
 
   // No crossing is busier than the busiest, and no overloaded crossing goes unreported.
-  claim if succeeds and result.after is :corrected(newer) {
+  claim if succeeds and result.after is :corrected(newer, _) {
     newer.peak() == newer.loads[newer.busiest] and every at, load in newer.loads {
       0 <= load <= newer.peak()
         and (at >= newer.busiest or load < newer.peak())
@@ -116,9 +140,15 @@ pub fn compare(take trip: Trip, crowded_at: Percent) -> Comparison {
 
 // Returns the newer version if its crowding differs. A contradictory trip has none to compare.
 pub fn Comparison.crowding_change(self) -> read Version? {
-  claim (result is not none) == (@after is :corrected(newer) and newer.crowding != @before.crowding)
-  claim if result is some(changed) { @after is :corrected(newer) and changed == newer }
+  claim (result is not none)
+    == (@after is :corrected(newer, _) and newer.crowding != @before.crowding)
+  claim if result is some(changed) { @after is :corrected(newer, _) and changed == newer }
 
-  :corrected(after) = @after else return none
+  :corrected(after, _) = @after else return none
   if after.crowding == @before.crowding { none } else { after }
+}
+
+// Returns whether any crossing's highest load differs from its lowest.
+pub fn Version.is_uncertain(self, most: Highest) -> Bool {
+  most.loads != @loads.map(load => some(load))
 }

@@ -88,7 +88,26 @@ fn findings(trip: Trip, seen: View) -> Text {
     + " {km(seen.meters)} passenger-km"
 }
 
+fn range(lowest: Int, highest: Int?) -> Text {
+  match highest {
+    none => "{lowest}+"
+    some(most) => if most > lowest { "{lowest}-{most}" } else { "{lowest}" }
+  }
+}
+
+// Returns the trip's row in the list of uncertain loads, if it has one.
+fn uncertain_row(trip: Trip, lowest: View, crowded_at: Int) -> Text? {
+  highest = model.highest_loads(trip.stops)[..trip.distances.size]
+  from = "{trip.name} {lowest.status} ({lowest.peak} of {trip.capacity})"
+  if highest.any(load => load is none) { return "{from} to over capacity (unlimited)" }
+
+  most = view(trip, highest.filter_map(load => load), crowded_at)
+  if most.loads == lowest.loads { return none }
+  "{from} to {most.status} ({most.peak} of {trip.capacity})"
+}
+
 fn section(trip: Trip, before: View, after: View?) -> List<Text> {
+  highest = model.highest_loads(trip.stops)
   var lines: List<Text> = [
     "Trip {trip.name}, capacity {trip.capacity}",
     "Crossing km Old load New load Change Head count",
@@ -97,7 +116,7 @@ fn section(trip: Trip, before: View, after: View?) -> List<Text> {
     var newer = "? ?"
     if after is some(seen) {
       change = seen.loads[at] - load
-      newer = "{seen.loads[at]} {if change > 0 { "+" } else { "" }}{change}"
+      newer = "{range(seen.loads[at], highest[at])} {if change > 0 { "+" } else { "" }}{change}"
     }
 
     heads = cell(trip.stops[at].head_count)
@@ -116,7 +135,7 @@ fn section(trip: Trip, before: View, after: View?) -> List<Text> {
 // Returns the report's lines, with no indentation and one space between columns.
 pub fn report(counted: [Trip], crowded_at: Int) -> List<Text> {
   var lines = List<Text>(), changes = List<Text>(), contradictory = List<Text>()
-  var pairs = List<(View, View)>()
+  var pairs = List<(View, View)>(), uncertain = List<Text>()
   for trip in counted {
     (before, after) = (old_view(trip, crowded_at), new_view(trip, crowded_at))
     lines += section(trip, before, after)
@@ -126,6 +145,7 @@ pub fn report(counted: [Trip], crowded_at: Int) -> List<Text> {
     }
 
     pairs.push((before, newer))
+    if uncertain_row(trip, newer, crowded_at) is some(listed) { uncertain.push(listed) }
     if before.status != newer.status {
       from = "{before.status} ({before.peak} of {trip.capacity})"
       changes.push("{trip.name} {from} -> {newer.status} ({newer.peak} of {trip.capacity})")
@@ -141,5 +161,6 @@ pub fn report(counted: [Trip], crowded_at: Int) -> List<Text> {
     "",
     "Trips whose crowding status changes (crowded from {crowded_at}%): {changes.size}",
   ]
-  lines + changes + ["", "Contradictory trips: {contradictory.size}"] + contradictory
+  lines += changes + ["", "Trips with uncertain loads: {uncertain.size}"] + uncertain
+  lines + ["", "Contradictory trips: {contradictory.size}"] + contradictory
 }

@@ -1,7 +1,7 @@
 // Writes the comparison for people to read: each trip, and then a summary.
 import printf
 import unicode
-import ./comparison { Comparison, Percent, Version }
+import ./comparison { Comparison, Crowding, Highest, Percent, Version }
 import ./corrections
 import ./summary { Totals }
 import ./trips { Trip }
@@ -15,6 +15,11 @@ fn kilometers(meters: i128) -> Text {
 fn signed_change(from: Int, to: Int) -> Text {
   sign = if to > from { "+" } else { "" }
   "{sign}{i128(to) - from}".with_commas()
+}
+
+fn load_range(lowest: Int, highest: Int?) -> Text {
+  most = highest else return "{lowest.with_commas()}+"
+  if most == lowest { lowest.with_commas() } else { "{lowest.with_commas()}-{most.with_commas()}" }
 }
 
 fn crossing_name(trip: Trip, at: Int) -> Text {
@@ -35,8 +40,10 @@ fn crossings_table(compared: Comparison) -> Text {
       old_load.with_commas(),
     ]
     match compared.after {
-      :corrected(after) =>
-        row.append([after.loads[at].with_commas(), signed_change(old_load, after.loads[at])])
+      :corrected(after, highest) => row.append([
+        load_range(after.loads[at], highest.loads[at]),
+        signed_change(old_load, after.loads[at]),
+      ])
       :contradictory(_) => row.append(["?", "?"])
     }
 
@@ -55,7 +62,7 @@ fn findings(trip: Trip, version: Version) -> Text {
 fn trip_section(compared: Comparison) -> Text {
   trip = compared.trip
   newer = match compared.after {
-    :corrected(after) => findings(trip, after)
+    :corrected(after, _) => findings(trip, after)
     :contradictory(reason) => "contradictory, as {corrections.explain(reason, trip)}"
   }
 
@@ -76,8 +83,17 @@ fn totals_table(totals: Totals) -> Text {
   )
 }
 
+fn status_at(peak: Int, status: Crowding, trip: Trip) -> Text {
+  "{status.label} ({peak.with_commas()} of {trip.capacity.with_commas()})"
+}
+
 fn crowding_of(version: Version, trip: Trip) -> Text {
-  "{version.crowding.label} ({version.peak().with_commas()} of {trip.capacity.with_commas()})"
+  status_at(version.peak(), version.crowding, trip)
+}
+
+fn worst_crowding(highest: Highest, trip: Trip) -> Text {
+  peak = highest.peak else return "{highest.crowding.label} (unlimited)"
+  status_at(peak, highest.crowding, trip)
 }
 
 fn listed(title: Str, rows: [List<Text>]) -> Text {
@@ -89,7 +105,7 @@ fn crowding_change_rows(comparisons: [Comparison]) -> List<List<Text>> {
   // does.
   claim result.map(row => row.first())
     == comparisons
-      .filter(each => each.after is :corrected(newer) and newer.crowding != each.before.crowding)
+      .filter(each => each.after is :corrected(newer, _) and newer.crowding != each.before.crowding)
       .map(each => some(each.trip.name))
 
   var rows = List<List<Text>>()
@@ -97,6 +113,18 @@ fn crowding_change_rows(comparisons: [Comparison]) -> List<List<Text>> {
     after = compared.crowding_change() else continue
     trip = compared.trip
     rows.push([trip.name, crowding_of(compared.before, trip), "->", crowding_of(after, trip)])
+  }
+
+  rows
+}
+
+fn uncertain_rows(comparisons: [Comparison]) -> List<List<Text>> {
+  var rows = List<List<Text>>()
+  for compared in comparisons {
+    :corrected(after, highest) = compared.after else continue
+    if not after.is_uncertain(highest) { continue }
+    trip = compared.trip
+    rows.push([trip.name, crowding_of(after, trip), "to", worst_crowding(highest, trip)])
   }
 
   rows
@@ -122,6 +150,7 @@ fn closing_sections(comparisons: [Comparison], crowded_at: Percent) -> List<Text
       "Trips whose crowding status changes (crowded from {crowded_at}%)",
       crowding_change_rows(comparisons),
     ),
+    listed("Trips with uncertain loads", uncertain_rows(comparisons)),
     listed("Contradictory trips", contradiction_rows(comparisons)),
   ]
 }

@@ -5,8 +5,21 @@ import ./trips { Count }
 expect kilometers(0) == "0" and kilometers(10_000) == "10" and kilometers(1_234_050) == "1,234.05"
 expect kilometers(-500) == "-0.5" and kilometers(-123_456_000) == "-123,456"
 
+test load_range {
+  0, 0            => "0"
+  0, 1            => "0-1"
+  1000, 1_234_567 => "1,000-1,234,567"
+  1000, none      => "1,000+"
+}
+
+test "a trip is uncertain even if its peak and its status aren't" {
+  trip = trip_of([(0, 70), (60, 0), (none, 0), (0, none), (20, 0)])
+  expect uncertain_rows([comparison.compare(trip, 80)])
+    == [["T", "comfortable (70 of 100)", "to", "comfortable (70 of 100)"]]
+}
+
 test "a name can't add lines or colors to the report" {
-  var trip = trip_of([(0, 90), (10, 0)])
+  var trip = trip_of(each([(0, 90), (10, 0)], [(0, none), (none, 0)]))
   plain = write([comparison.compare(trip, 80)], 80)
   trip.name = "a\n\u{1b}[31m"
   trip.stops[0].pier = "b\n\u{1b}[31m"
