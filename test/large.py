@@ -2,6 +2,7 @@
 """Runs the built program, $PROGRAM, on large inputs, and checks the rules on what it prints."""
 
 import csv
+import math
 import os
 import random
 import subprocess
@@ -16,6 +17,17 @@ def random_stop(most):
     return rng.choice("ABCD"), rng.randint(0, most), rng.randint(0, most), head_count
 
 
+def with_blanks(stops, chance):
+    def lose(count):
+        return "" if rng.random() < chance else count
+
+    return [(pier, lose(off), lose(on), head_count) for pier, off, on, head_count in stops]
+
+
+def change(counted, people):
+    return "" if counted == "" else str(people - counted)
+
+
 def run(command):
     arguments = [os.environ["PROGRAM"], command, "counts.csv", "counters.csv"]
     done = subprocess.run(arguments, check=True, stdout=subprocess.PIPE, text=True, timeout=120)
@@ -23,7 +35,7 @@ def run(command):
 
 
 def check(trips):
-    """Each trip is a list of stops, and a stop is (pier, off, on, head count)."""
+    """Each trip is a list of stops, and a stop is (pier, off, on, head count). "" is a blank."""
     with open("counts.csv", "w") as file:
         file.write("trip,capacity,pier,off,on,head_count,km_to_next\n")
         for name, stops in enumerate(trips):
@@ -32,9 +44,9 @@ def check(trips):
             file.write(f"{name},400,D,50,0,,\n")
 
     rows = csv.DictReader(run("correct").splitlines())
-    total_load = 0
+    total_load, uncertain = 0, set()
     for name, stops in enumerate(trips):
-        aboard = 0
+        aboard, has_blanks = 0, any("" in (off, on) for _, off, on, _ in stops)
         for pier, counted_off, counted_on, head_count in [*stops, ("D", 50, 0, "")]:
             row = next(rows)
             off, on = int(row["off"]), int(row["on"])
@@ -42,14 +54,23 @@ def check(trips):
             assert 0 <= off <= aboard and on >= 0, row
             aboard += on - off
             assert int(row["load"]) == aboard and head_count in ("", aboard), row
-            assert int(row["off_change"]) == off - counted_off, row
-            assert int(row["on_change"]) == on - counted_on, row
+            assert row["off_change"] == change(counted_off, off), row
+            assert row["on_change"] == change(counted_on, on), row
+            assert (counted_off, counted_on) != ("", "") or 0 in (off, on), row
+            highest = math.inf if row["highest_load"] == "unlimited" else int(row["highest_load"])
+            assert highest >= aboard, row
+            if highest > aboard:
+                assert has_blanks and head_count == "", row
+                uncertain.add(name)
             total_load += aboard
         assert aboard == 0, name
     assert next(rows, None) is None
 
-    [total] = [line for line in run("compare").splitlines() if "New passenger-km" in line]
+    report = run("compare").splitlines()
+    [total] = [line for line in report if "New passenger-km" in line]
     assert total.split()[-1] == f"{total_load * 40_000:,}", total
+    listed = report[report.index(f"Trips with uncertain loads: {len(uncertain):,}") + 1 : -2]
+    assert [int(line.split()[0]) for line in listed] == sorted(uncertain)
 
 
 with open("counters.csv", "w") as file:
@@ -69,3 +90,16 @@ check([
 
 # A boat that's one short at every pier. Splitting it one pier at a time would take many minutes.
 check([[("A", 0, 0, "")] + [("Gate", 1, 0, "")] * 200_000 + [("A", 0, 0, 0)]])
+
+# A year with dead counters.
+check([
+    with_blanks([random_stop(200) for _ in range(rng.randint(1, 9))], 0.1) for _ in range(50_000)
+])
+
+# The longest trips with blanks: one at random, and two with a counter that's dead at every pier.
+# Those would take many minutes if they were settled one blank at a time.
+check([
+    with_blanks([random_stop(MAX_COUNT) for _ in range(200_000)], 0.1),
+    [("D", 1, "", "")] * 200_000,
+    [("D", "", 1, "")] * 200_000,
+])
