@@ -2,7 +2,7 @@
 import ./stretches { Flow }
 import ./trips { Reading, Stop }
 
-part filling, proofs/balancing, proofs/cheapest_trip
+part filling, proofs/balancing, proofs/cheapest_trip, proofs/filling
 
 // The corrected counts at a stop, and the load as the boat leaves it.
 pub data Call { off: Int, on: Int, load: Int }

@@ -18,8 +18,13 @@ fn fewest_across(near: Int, removed: Int?, added: Int?) -> Int {
 
 // Returns the lowest load before each stop, and after the last.
 fn lowest_loads(stops: [Stop], calls: [Call]) -> List<Int> {
+  proved require is_correction(stops, calls)
+  claim is_route(stops, calls, result)
+
   var loads: List<Int> = [0]
   for at, stop in stops {
+    invariant loads.size == at + 1 and are_floors(stops, calls, loads)
+
     (off, on) = (held(stop.off, calls[at].off), held(stop.on, calls[at].on))
     loads.push(
       if stop.head_count is some(heads) { heads } else { fewest_across(loads[at], off, on) }
@@ -27,6 +32,11 @@ fn lowest_loads(stops: [Stop], calls: [Call]) -> List<Int> {
   }
 
   for at, stop in reverse stops {
+    invariant loads.size == stops.size + 1 and are_floors(stops, calls, loads)
+    invariant every i in at..stops.size {
+      is_enough_back(stops[i], calls[i], loads[i], loads[i + 1])
+    }
+
     (off, on) = (held(stop.off, calls[at].off), held(stop.on, calls[at].on))
     loads[at] = max(loads[at], fewest_across(loads[at + 1], on, off))
   }
@@ -49,8 +59,14 @@ fn filled(stop: Stop, call: Call, before: Int, after: Int) -> Call {
 
 // Fills in the missing counts again, in the way that gives the lowest load on every crossing.
 fn lowest_filling(stops: [Stop], calls: [Call]) -> List<Call> {
+  proved require is_correction(stops, calls)
+  claim is_correction(stops, result) and same_given_counts(stops, calls, result)
+  claim cost(stops, result) == cost(stops, calls)
+
   loads = lowest_loads(stops, calls)
-  List.filled_by(stops.size, at => filled(stops[at], calls[at], loads[at], loads[at + 1]))
+  lowest = List.filled_by(stops.size, at => filled(stops[at], calls[at], loads[at], loads[at + 1]))
+  proof filling_is_free(stops, calls, lowest)
+  lowest
 }
 
 // As `fewest_across`, but returns the most people, if at most `near` are on the other side. For

@@ -95,6 +95,9 @@ fn Flow.taker(self, gap: Int) -> Taker {
 // boardings or the last departures keep the loads highest. With another, `settle` might split a
 // stretch at one blank after another, in quadratic time.
 fn free_flow(flows: [Flow], gap: Int) -> Size? {
+  claim (result is not none) == has_free_flow(flows, gap)
+  claim if result is some(at) { at < flows.size and flows[at].closes_for_free(gap) }
+
   if gap > 0 {
     flows.find_where(flow => flow.closes_for_free(gap))
   } else {
@@ -102,15 +105,11 @@ fn free_flow(flows: [Flow], gap: Int) -> Size? {
   }
 }
 
-// Returns how much of the gap each flow takes, or none if they can't close it.
-fn portions_of(flows: [Flow], gap: Int) -> List<Int>? {
-  if free_flow(flows, gap) is some(free) {
-    var portions = List.filled(flows.size, 0)
-    portions[free] = gap.abs()
-    return portions
-  }
-
-  shares.split(gap.abs(), flows.map(flow => flow.taker(gap)))
+// Returns each of `size` flows' share of a gap, when one of them takes it all.
+fn all_to(free: Size, people: Size, size: Size) -> List<Int> {
+  var portions = List.filled(size, 0)
+  portions[free] = people
+  portions
 }
 
 // Returns the cheapest loads from `start` to `end`, even if some are negative.
@@ -123,9 +122,14 @@ fn spread(flows: [Flow], start: Int, end: Int) -> List<Int>? {
   }
 
   gap = end - start - flows.sum(flow => flow.change())
-  spec takers = flows.map(flow => flow.taker(gap))
+  takers = flows.map(flow => flow.taker(gap))
   proof correction_needs_room(flows, start, end, gap, takers)
-  portions = try portions_of(flows, gap)
+  portions = if free_flow(flows, gap) is some(free) {
+    all_to(free, gap.abs(), flows.size)
+  } else {
+    try shares.split(gap.abs(), takers)
+  }
+
   var loads: List<Int> = [start]
   for at, flow in flows {
     invariant loads[at]
@@ -138,7 +142,14 @@ fn spread(flows: [Flow], start: Int, end: Int) -> List<Int>? {
     loads.push(loads[at] + flow.change() + adjustment)
   }
 
-  proof sharing_is_cheapest(flows, start, end, gap, takers, portions, loads)
+  prove is_cheapest_connection(flows, start, end, loads) by {
+    if has_free_flow(flows, gap) {
+      free_is_cheapest(flows, start, end, loads)
+    } else {
+      sharing_is_cheapest(flows, start, end, gap, takers, portions, loads)
+    }
+  }
+
   loads
 }
 

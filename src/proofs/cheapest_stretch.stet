@@ -1,8 +1,8 @@
 // Why no correction of a stretch is cheaper than the one that `settle` finds.
 //
 // `spread` is cheapest because there's one price of a person at which every counter is content with
-// its share. Splitting at the lowest load loses nothing, because any correction can be made to
-// empty there at no extra cost.
+// its share. That price is 0 if a missing count takes the gap. Splitting at the lowest load loses
+// nothing, because any correction can be made to empty there at no extra cost.
 part of stretches
 
 spec fn toward(gap: Int, people: Int) -> Int {
@@ -66,11 +66,11 @@ proof fn flow_pays_price(
   require taker.room == room(flow, gap) and 0 <= share <= taker.room and price >= 0
   require flow.reading.reliability is not :weighted(_)
     or flow.reading.reliability == :weighted(taker.weight)
-  require is_content(taker, share, gap.abs(), price)
+  require is_content(taker, share, gap.abs(), price) and not flow.closes_for_free(gap)
   require rise == flow.change() + toward(gap, share) and allows(flow, 0, other)
   claim flow_cost(flow, other) - flow_cost(flow, rise) >= toward(gap, price) * (other - rise)
 
-  if flow.reading.reliability == :exact { return }
+  if flow.reading.count is none or flow.reading.reliability == :exact { return }
   spec moved = toward(gap, other - flow.change())
   square_is_above_tangent(taker.weight, share, moved, price)
   prove flow_cost(flow, other) == taker.weight * moved * moved
@@ -104,7 +104,7 @@ proof fn sharing_is_cheapest(
   loads: [Int],
 ) {
   require connects(flows, start, end, loads) and takers.size == flows.size
-  require is_sharing(gap.abs(), takers, portions)
+  require is_sharing(gap.abs(), takers, portions) and not has_free_flow(flows, gap)
   require every at, flow in flows {
     takers[at].room == room(flow, gap)
       and (flow.reading.reliability == :exact
@@ -139,6 +139,18 @@ proof fn sharing_is_cheapest(
     }
 
     loads_pay_price(flows, loads, other.loads, toward(gap, price))
+  }
+}
+
+proof fn free_is_cheapest(flows: [Flow], start: Int, end: Int, loads: [Int]) {
+  require connects(flows, start, end, loads)
+  require every at, flow in flows { flow_cost(flow, loads[at + 1] - loads[at]) == 0 }
+  claim is_cheapest_connection(flows, start, end, loads)
+
+  prove every other: Candidate {
+    if connects(flows, start, end, other.loads) { cost(flows, loads) <= cost(flows, other.loads) }
+  } by {
+    loads_pay_price(flows, loads, other.loads, 0)
   }
 }
 

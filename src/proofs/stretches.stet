@@ -6,6 +6,10 @@ pub proof fn is_witness(flows: [Flow], start: Int, end: Int, candidate: Candidat
   claim can_be_corrected(flows, start, end)
 }
 
+spec fn has_free_flow(flows: [Flow], gap: Int) -> Bool {
+  any flow in flows { flow.closes_for_free(gap) }
+}
+
 spec fn room(flow: Flow, gap: Int) -> Int {
   if flow.reading.reliability == :exact { return 0 }
   if (flow.direction == :on) == (gap > 0) { gap.abs() } else { flow.reading.recorded() }
@@ -16,6 +20,7 @@ proof fn moves_within_room(flows: [Flow], loads: [Int], gap: Int, takers: [Taker
   require 0 <= done <= flows.size and takers.size == flows.size and loads.size == flows.size + 1
   require every at in 0..flows.size { allows(flows[at], loads[at], loads[at + 1]) }
   require every at in 0..flows.size { takers[at].room == room(flows[at], gap) }
+  require not has_free_flow(flows, gap)
 
   spec moved = loads[done] - loads[0] - flows[..done].sum(flow => flow.change())
   claim takers[..done].sum(taker => taker.room)
@@ -27,8 +32,11 @@ proof fn moves_within_room(flows: [Flow], loads: [Int], gap: Int, takers: [Taker
 proof fn correction_needs_room(flows: [Flow], start: Int, end: Int, gap: Int, takers: [Taker]) {
   require gap == end - start - flows.sum(flow => flow.change()) and takers.size == flows.size
   require every at in 0..flows.size { takers[at].room == room(flows[at], gap) }
-  claim if can_be_corrected(flows, start, end) { takers.sum(taker => taker.room) >= gap.abs() }
+  claim if can_be_corrected(flows, start, end) {
+    has_free_flow(flows, gap) or takers.sum(taker => taker.room) >= gap.abs()
+  }
 
+  if has_free_flow(flows, gap) { return }
   prove every candidate: Candidate {
     if is_correction(flows, start, end, candidate.loads) {
       takers.sum(taker => taker.room) >= gap.abs()
