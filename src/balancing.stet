@@ -112,6 +112,11 @@ pub spec fn is_untouched(stops: [Stop], calls: [Call]) -> Bool {
   }
 }
 
+// The blanks can be filled so that the trip is consistent.
+spec fn can_be_filled(stops: [Stop]) -> Bool {
+  any calls: List<Call> { is_correction(stops, calls) and is_untouched(stops, calls) }
+}
+
 spec fn are_flows_of(stops: [Stop], flows: [Flow]) -> Bool {
   flows.size == 2 * stops.size and every at, stop in stops {
     flows[2 * at] == Flow { direction: :off, reading: stop.off }
@@ -163,6 +168,7 @@ pub fn correct(stops: [Stop]) -> List<Call> {
   claim if fails Contradiction(reason) { is_reason(stops, reason) }
   claim if fails Contradiction(reason) { is_first_reason(stops, reason) }
   claim if is_consistent(stops) { succeeds and is_untouched(stops, result) }
+  claim if can_be_filled(stops) { succeeds and is_untouched(stops, result) }
 
   // As many people get off as got on, and those who get off had got on at an earlier stop.
   claim if succeeds { result.sum(call => call.on) == result.sum(call => call.off) }
@@ -206,5 +212,6 @@ pub fn correct(stops: [Stop]) -> List<Call> {
 
   lowest = lowest_filling(stops, calls)
   proof loads_add_up(stops, lowest)
+  proof cheapest_is_untouched(stops, lowest)
   lowest
 }

@@ -101,3 +101,24 @@ proof fn stays_cheapest(
     })
   }
 }
+
+proof fn only_untouched_is_free(stops: [Stop], calls: [Call]) {
+  require could_happen(stops, 0, calls)
+  claim cost(stops, calls) >= 0 and (cost(stops, calls) == 0) == is_untouched(stops, calls)
+
+  spec last = stops.size - 1
+  if last >= 0 { only_untouched_is_free(stops[..last], calls[..last]) }
+}
+
+// If some correction changes no count then it's free, and so the cheapest changes none either.
+proof fn cheapest_is_untouched(stops: [Stop], calls: [Call]) {
+  require is_correction(stops, calls) and is_cheapest(stops, calls)
+  claim if can_be_filled(stops) { is_untouched(stops, calls) }
+
+  only_untouched_is_free(stops, calls)
+  prove every other: List<Call> {
+    if is_correction(stops, other) and is_untouched(stops, other) { is_untouched(stops, calls) }
+  } by {
+    only_untouched_is_free(stops, other)
+  }
+}
