@@ -164,6 +164,7 @@ pub fn correct(stops: [Stop]) -> List<Call> {
   claim terminates
   claim if succeeds { is_correction(stops, result) }
   claim if succeeds { is_cheapest(stops, result) }
+  claim if succeeds { is_lowest(stops, result) }
   claim if can_be_corrected(stops) { succeeds }
   claim if fails Contradiction(reason) { is_reason(stops, reason) }
   claim if fails Contradiction(reason) { is_first_reason(stops, reason) }

@@ -4,6 +4,43 @@
 // every load's bound, and all of the loads can be at their bounds at once.
 part of balancing
 
+// The counts at each stop, and the load before each stop and after the last. Unlike a Call's, these
+// numbers have no limit.
+pub spec data Filling { off: List<Int>, on: List<Int>, loads: List<Int> }
+
+// This is one way to fill in the missing counts, with the others held as the calls have them.
+pub spec fn is_filling(stops: [Stop], calls: [Call], way: Filling) -> Bool {
+  calls.size == stops.size
+    and way.off.size == stops.size
+    and way.on.size == stops.size
+    and way.loads.size == stops.size + 1
+    and way.loads[0] == 0
+    and way.loads[stops.size] == 0
+    and every at, stop in stops {
+      0 <= way.off[at] <= way.loads[at]
+        and way.on[at] >= 0
+        and way.loads[at + 1] == way.loads[at] - way.off[at] + way.on[at]
+        and (stop.off.count is none or way.off[at] == calls[at].off)
+        and (stop.on.count is none or way.on[at] == calls[at].on)
+        and (stop.head_count is none or stop.head_count == way.loads[at + 1])
+    }
+}
+
+// No filling has a lower load anywhere, and a pier that lacks both counts has a 0 for one of them.
+pub spec fn is_lowest(stops: [Stop], calls: [Call]) -> Bool {
+  calls.size == stops.size
+    and (every way: Filling {
+      if is_filling(stops, calls, way) {
+        every at, call in calls { call.load <= way.loads[at + 1] }
+      }
+    })
+    and every at, stop in stops {
+      if stop.off.count is none and stop.on.count is none {
+        calls[at].off == 0 or calls[at].on == 0
+      }
+    }
+}
+
 // Returns the corrected count, or none if it's missing, and so is still free.
 fn held(reading: Reading, people: Int) -> Int? {
   if reading.count is none { none } else { people }
@@ -19,11 +56,12 @@ fn fewest_across(near: Int, removed: Int?, added: Int?) -> Int {
 // Returns the lowest load before each stop, and after the last.
 fn lowest_loads(stops: [Stop], calls: [Call]) -> List<Int> {
   proved require is_correction(stops, calls)
-  claim is_route(stops, calls, result)
+  claim is_route(stops, calls, result) and are_below_every_filling(stops, calls, result)
 
   var loads: List<Int> = [0]
   for at, stop in stops {
     invariant loads.size == at + 1 and are_floors(stops, calls, loads)
+    invariant are_below_every_filling(stops, calls, loads)
 
     (off, on) = (held(stop.off, calls[at].off), held(stop.on, calls[at].on))
     loads.push(
@@ -33,6 +71,7 @@ fn lowest_loads(stops: [Stop], calls: [Call]) -> List<Int> {
 
   for at, stop in reverse stops {
     invariant loads.size == stops.size + 1 and are_floors(stops, calls, loads)
+    invariant are_below_every_filling(stops, calls, loads)
     invariant every i in at..stops.size {
       is_enough_back(stops[i], calls[i], loads[i], loads[i + 1])
     }
@@ -62,10 +101,12 @@ fn lowest_filling(stops: [Stop], calls: [Call]) -> List<Call> {
   proved require is_correction(stops, calls)
   claim is_correction(stops, result) and same_given_counts(stops, calls, result)
   claim cost(stops, result) == cost(stops, calls)
+  claim is_lowest(stops, result)
 
   loads = lowest_loads(stops, calls)
   lowest = List.filled_by(stops.size, at => filled(stops[at], calls[at], loads[at], loads[at + 1]))
   proof filling_is_free(stops, calls, lowest)
+  proof fillings_are_the_same(stops, calls, lowest)
   lowest
 }
 
