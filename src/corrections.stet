@@ -18,6 +18,8 @@ fn change_cell(reading: Reading, people: Int) -> Text {
 }
 
 fn write_trip(edit writer: csv.Writer, trip: Trip, calls: [Call]) {
+  proved require balancing.is_correction(trip.stops, calls)
+
   highest = balancing.highest_loads(trip.stops, calls)
   for at, stop in trip.stops {
     call = calls[at]

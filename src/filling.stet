@@ -41,6 +41,32 @@ pub spec fn is_lowest(stops: [Stop], calls: [Call]) -> Bool {
     }
 }
 
+// Some filling has this many people aboard as the boat leaves that stop.
+spec fn can_carry(stops: [Stop], calls: [Call], at: Int, people: Int) -> Bool {
+  0 <= at < stops.size and any way: Filling {
+    is_filling(stops, calls, way) and way.loads[at + 1] == people
+  }
+}
+
+// No filling has more people aboard as the boat leaves that stop, and every load from the call's
+// own up to that can really happen.
+pub spec fn is_highest(stops: [Stop], calls: [Call], at: Int, highest: Int?) -> Bool {
+  0 <= at < calls.size
+    and is_within(calls[at].load, highest)
+    and (every way: Filling {
+      if is_filling(stops, calls, way) { is_within(way.loads[at + 1], highest) }
+    })
+    and every people: Int {
+      if people >= calls[at].load and is_within(people, highest) {
+        can_carry(stops, calls, at, people)
+      }
+    }
+}
+
+spec fn is_within(load: Int, limit: Int?) -> Bool {
+  if limit is some(most) { load <= most } else { true }
+}
+
 // Returns the corrected count, or none if it's missing, and so is still free.
 fn held(reading: Reading, people: Int) -> Int? {
   if reading.count is none { none } else { people }
@@ -119,18 +145,34 @@ fn most_across(near: Int?, removed: Int?, added: Int?) -> Int? {
 // Returns the highest load that any filling has as the boat leaves each stop, or none where there's
 // no limit.
 pub fn highest_loads(stops: [Stop], calls: [Call]) -> List<Int?> {
+  proved require is_correction(stops, calls)
+  claim result.size == stops.size
+    and every at, highest in result { is_highest(stops, calls, at, highest) }
+
   var loads: List<Int?> = [0]
   for at, stop in stops {
+    invariant loads.size == at + 1 and are_ceilings(stops, calls, loads)
+    invariant are_above_every_filling(stops, calls, loads)
+
     (off, on) = (held(stop.off, calls[at].off), held(stop.on, calls[at].on))
     loads.push(if stop.head_count is some(heads) { heads } else { most_across(loads[at], off, on) })
   }
 
   loads[stops.size] = 0
   for at, stop in reverse stops {
+    invariant loads.size == stops.size + 1
+      and loads[stops.size] == 0
+      and are_ceilings(stops, calls, loads)
+    invariant are_above_every_filling(stops, calls, loads)
+    invariant every i in at..stops.size {
+      is_limited_back(stops[i], calls[i], loads[i], loads[i + 1])
+    }
+
     (off, on) = (held(stop.off, calls[at].off), held(stop.on, calls[at].on))
     most = most_across(loads[at + 1], on, off) else continue
     loads[at] = if loads[at] is some(limit) { min(limit, most) } else { most }
   }
 
+  proof ceilings_are_highest(stops, calls, loads)
   loads[1..]
 }
