@@ -41,6 +41,19 @@ pub spec fn describes(version: Version, trip: Trip, crowded_at: Percent) -> Bool
     and is_crowding(version.crowding, version.loads[version.busiest], trip.capacity, crowded_at)
 }
 
+spec fn is_peak(peak: Int?, loads: [Int?]) -> Bool {
+  top = peak else return any load in loads { load is none }
+  loads.has(peak) and every load in loads { load is some(people) and people <= top }
+}
+
+// The peak is the greatest of the highest loads, and the status follows from it, at this threshold.
+spec fn describes_highest(most: Highest, trip: Trip, crowded_at: Percent) -> Bool {
+  most.loads.size == trip.distances.size and is_peak(most.peak, most.loads) and match most.peak {
+    some(load) => is_crowding(most.crowding, load, trip.capacity, crowded_at)
+    none => most.crowding == :over_capacity
+  }
+}
+
 fn crowding(load: Int, capacity: Capacity, crowded_at: Percent) -> Crowding {
   claim is_crowding(result, load, capacity, crowded_at)
 
@@ -69,7 +82,10 @@ fn version(trip: Trip, take loads: List<Int>, busiest: Size, crowded_at: Percent
 
 // Returns the greatest of the loads, or none if any is unlimited.
 fn peak_of(loads: [Int?]) -> Int? {
-  var peak = 0
+  require loads.size > 0
+  claim is_peak(result, loads)
+
+  var peak = try loads[0]
   for load in loads { peak = max(peak, try load) }
   peak
 }
@@ -117,10 +133,16 @@ pub fn compare(take trip: Trip, crowded_at: Percent) -> Comparison {
     every at, load in newer.loads { load == balancing.correct(result.trip.stops)[at].load }
   }
 
+  claim if succeeds and result.after is :corrected(_, most) {
+    every at, load in most.loads {
+      balancing.is_highest(result.trip.stops, balancing.correct(result.trip.stops), at, load)
+    }
+  }
+
   // Both versions are judged at the threshold that was given.
   claim if succeeds { describes(result.before, result.trip, crowded_at) }
-  claim if succeeds and result.after is :corrected(newer, _) {
-    describes(newer, result.trip, crowded_at)
+  claim if succeeds and result.after is :corrected(newer, most) {
+    describes(newer, result.trip, crowded_at) and describes_highest(most, result.trip, crowded_at)
   }
 
   // No crossing is busier than the busiest, and no overloaded crossing goes unreported.
@@ -150,5 +172,9 @@ pub fn Comparison.crowding_change(self) -> read Version? {
 
 // Returns whether any crossing's highest load differs from its lowest.
 pub fn Version.is_uncertain(self, most: Highest) -> Bool {
+  claim if most.loads.size == @loads.size {
+    result == any at, load in @loads { most.loads[at] != load }
+  }
+
   most.loads != @loads.map(load => some(load))
 }

@@ -119,6 +119,11 @@ fn crowding_change_rows(comparisons: [Comparison]) -> List<List<Text>> {
 }
 
 fn uncertain_rows(comparisons: [Comparison]) -> List<List<Text>> {
+  claim result.map(row => row.first())
+    == comparisons
+      .filter(each => each.after is :corrected(newer, most) and newer.is_uncertain(most))
+      .map(each => some(each.trip.name))
+
   var rows = List<List<Text>>()
   for compared in comparisons {
     :corrected(after, highest) = compared.after else continue
