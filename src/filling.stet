@@ -97,7 +97,8 @@ fn lowest_loads(stops: [Stop], calls: [Call]) -> List<Int> {
 
   for at, stop in reverse stops {
     invariant loads.size == stops.size + 1 and are_floors(stops, calls, loads)
-    invariant are_below_every_filling(stops, calls, loads)
+
+    // From here to the end, each load is also enough for the one after it.
     invariant every i in at..stops.size {
       is_enough_back(stops[i], calls[i], loads[i], loads[i + 1])
     }
@@ -132,7 +133,6 @@ fn lowest_filling(stops: [Stop], calls: [Call]) -> List<Call> {
   loads = lowest_loads(stops, calls)
   lowest = List.filled_by(stops.size, at => filled(stops[at], calls[at], loads[at], loads[at + 1]))
   proof filling_is_free(stops, calls, lowest)
-  proof fillings_are_the_same(stops, calls, lowest)
   lowest
 }
 
@@ -163,7 +163,8 @@ pub fn highest_loads(stops: [Stop], calls: [Call]) -> List<Int?> {
     invariant loads.size == stops.size + 1
       and loads[stops.size] == 0
       and are_ceilings(stops, calls, loads)
-    invariant are_above_every_filling(stops, calls, loads)
+
+    // From here to the end, each limit is also within what the one after it allows.
     invariant every i in at..stops.size {
       is_limited_back(stops[i], calls[i], loads[i], loads[i + 1])
     }

@@ -258,6 +258,8 @@ proof fn halves_are_no_dearer(
   // So `lower` costs no more than `other`, and is empty at `lowest`. Each half of it is a
   // correction.
   is_no_dearer(flows[..lowest], start, 0, before, Candidate { loads: lower[..lowest + 1] })
+
+  // That goes for the second half too.
   is_no_dearer(flows[lowest..], 0, end, after, Candidate { loads: lower[lowest..] })
 }
 

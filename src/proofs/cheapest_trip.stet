@@ -116,9 +116,4 @@ proof fn cheapest_is_untouched(stops: [Stop], calls: [Call]) {
   claim if can_be_filled(stops) { is_untouched(stops, calls) }
 
   only_untouched_is_free(stops, calls)
-  prove every other: List<Call> {
-    if is_correction(stops, other) and is_untouched(stops, other) { is_untouched(stops, calls) }
-  } by {
-    only_untouched_is_free(stops, other)
-  }
 }

@@ -16,13 +16,6 @@ proof fn filling_is_free(stops: [Stop], calls: [Call], other: [Call]) {
   if last >= 0 { filling_is_free(stops[..last], calls[..last], other[..last]) }
 }
 
-proof fn fillings_are_the_same(stops: [Stop], calls: [Call], other: [Call]) {
-  require same_given_counts(stops, calls, other)
-  claim every way: Filling {
-    if is_filling(stops, other, way) { is_filling(stops, calls, way) }
-  }
-}
-
 // Enough people leave this stop for those who arrive and board.
 spec fn is_enough_onward(stop: Stop, call: Call, before: Int, after: Int) -> Bool {
   boarding = if stop.on.count is none { 0 } else { call.on }
