@@ -32,11 +32,15 @@ pub Reliability is Shown, FromText {
 pub data Reading { count: Count?, reliability: Reliability }
 
 // Returns how many people the counter recorded, which is nobody if it was dead.
-pub fn Reading.recorded(self) -> Count { @count else 0 }
+pub fn Reading.recorded(self) -> Count {
+  claim if @count is some(given) { result == given } else { result == 0 }
+
+  @count else 0
+}
 
 // The number is the count that was given, or else none was.
 pub spec fn agrees(reading: Reading, people: Int) -> Bool {
-  reading.count is none or people == reading.recorded()
+  if reading.count is some(given) { people == given } else { true }
 }
 
 // What it costs to correct a reading to `people`. An exact one can't be changed, so it has no cost,
