@@ -175,6 +175,13 @@ test "no other correction of a long stretch is cheaper" (seed: u64) {
   }
 
   expect_cheapest(stops)
+
+  // A few blanks leave parts that still need correcting, and ties among their counters.
+  for _ in 0..3 {
+    edit stop = stops[rng.below(stops.size)]
+    if rng.below(2) == 0 { stop.off.count = none } else { stop.on.count = none }
+    expect_cheapest(stops)
+  }
 }
 
 test "any counts may be missing" (trip: SmallTrip, seed: u64) {
