@@ -14,8 +14,8 @@ None.
    counter's count is never corrected.
 7. Every trip whose crowding status changes is listed, and no other. The same goes for trips with an
    uncertain load.
-8. With the corrected counts held, every filling's load lies in the range shown for its crossing, and
-   each finite end of that range can really happen.
+8. With the corrected counts held, every filling's load lies in the range shown for its crossing,
+   and each finite end of that range can really happen.
 
 ## Other rules
 - Every head count is trusted, and is matched however large the correction. Leave a doubtful one out
@@ -32,15 +32,9 @@ None.
 - Counts are consistent if they keep rules 1 and 2 and agree with every head count.
 - When two counters could take a person at the same cost, the later one does. So of equally cheap
   corrections, the one chosen changes the first given count least, then the second, and so on.
-- A blank `off` or `on` is a missing count. It may be any whole number from 0 up, at no cost, even if
-  its counter is `exact`. The counts that were given are corrected first.
-- With those held, the blanks are filled to give the lowest load on every crossing. Where a pier
-  lacks both counts, at least one is filled with 0.
-- A crossing's highest load is the most that any filling puts aboard, and may be unlimited, since
-  capacity doesn't bound it. A load is uncertain if its highest differs from its lowest.
-- The older correction is given 0 for a missing count, and is asked once for each trip.
-- The change, busiest crossing, status, passenger-km, totals and crowding changes use the lowest
-  loads. A trip with an uncertain load is listed even if its status is the same at its highest.
+- Where a pier lacks both counts, at least one is filled with 0. Capacity doesn't bound a highest
+  load, so it may be unlimited.
+- A trip with an uncertain load is listed even if its status is the same at its highest loads.
 - Capacity only decides crowding. A correction may leave a boat over capacity.
 - Of crossings with equal loads, the first is the busiest.
 - The old version's negative loads count as they are in its passenger-km.
@@ -59,4 +53,4 @@ None.
 - Names are printed as given, even one such as `=1+1` that a spreadsheet would run. `correct`'s CSV
   keeps control characters too. Only the report and the warnings escape those.
 - A corrected or filled count may be above 1,000,000. `correct` prints it, but refuses it as input.
-- If `correct`'s output is read again, its filled counts are taken as given, so no load is uncertain.
+- If `correct`'s output is read again, its filled counts are taken as given, so the ranges are lost.

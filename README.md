@@ -1,9 +1,9 @@
 # Balancing ferry passenger counts
 
 Counters at a ferry's piers never quite agree. This command corrects their counts in whole people,
-according to each counter's reliability and any head counts on board. It also runs the operator's
-older Python correction (legacy/last_pier.py), which puts the whole difference at the last pier,
-and compares the two.
+according to each counter's reliability and any head counts on board, and fills in those of a dead
+counter. It also runs the operator's older Python correction (legacy/last_pier.py), which puts the
+whole difference at the last pier, and compares the two.
 
 ## Running it
 Build it with `stet build`, which needs Python 3.11 or later and a C compiler. Keep the folder
@@ -14,8 +14,8 @@ files or the network.
     tmp/main compare example/counts.csv example/counters.csv
     tmp/main compare example/counts.csv example/counters.csv --crowded-at 90
 
-`correct` prints the corrected counts as CSV, with each stop's `load`, `off_change` and `on_change`.
-It leaves out contradictory trips, and explains them on standard error.
+`correct` prints the corrected counts as CSV, with each stop's `load`, `off_change`, `on_change` and
+`highest_load`. It leaves out contradictory trips, and explains them on standard error.
 
 `compare` prints each trip's old and new loads, busiest crossing and passenger-km, as in
 [example/comparison.txt](example/comparison.txt). It ends with totals and these lists:
@@ -23,6 +23,8 @@ It leaves out contradictory trips, and explains them on standard error.
     Trips whose crowding status changes (crowded from 80%): 2
       0715  crowded (107 of 120)  ->  comfortable (93 of 120)
       1700  crowded (113 of 120)  ->  over capacity (124 of 120)
+
+    Trips with uncertain loads: 0
 
     Contradictory trips: 1
       1815  the exact counts can't lead from an empty boat at Harbour to the head count of 55 at Harbour
@@ -38,7 +40,7 @@ input or a missing main.foreign, and 3 if the Python code fails on a trip or the
 | `trip` | A name that no other trip has |
 | `capacity` | How many the boat may carry, the same in all of a trip's rows |
 | `pier` | A pier in the file of counters |
-| `off`, `on` | The people counted leaving and boarding, from 0 to 1,000,000 |
+| `off`, `on` | The people counted leaving and boarding, from 0 to 1,000,000, or blank if missing |
 | `head_count` | A trusted count of those aboard as the boat leaves, or blank |
 | `km_to_next` | The distance to the next pier, up to 40,000 with 3 decimals. Blank at the last pier |
 
@@ -47,6 +49,31 @@ weight from 1 to 100, or `exact` for a counter that's never corrected, such as a
 Changing a count by n people costs n² times its weight, and the cheapest correction is chosen. So
 a counter that's twice as reliable takes about half as much.
 
+## When a counter was dead
+Leave its counts blank. Don't type 0, which spreads the lost people over the working counters. A
+missing count may be any whole number from 0 up, at no cost, even if its counter is `exact`. The
+counts that were given are corrected first, and the blanks are then filled so as to give the lowest
+load on every crossing. `correct` prints a filled count in `off` or `on`, and leaves its change
+blank.
+
+The blanks may fit in several ways. `highest_load` is the most that any of them puts aboard, or
+`unlimited`, and the load is uncertain if that differs from `load`. `compare` shows such a load as
+`40-90`, or as `30+` if it's unlimited, and lists the trip's status at its lowest and highest loads:
+
+    Trips with uncertain loads: 2
+      0900  comfortable (50 of 100)  to  crowded (90 of 100)
+      1000  comfortable (40 of 100)  to  over capacity (unlimited)
+
+- **An uncertain load is only a lower bound.** The change, busiest crossing, status, passenger-km,
+  totals and crowding changes all use the lowest loads, so the boat may have been fuller than they
+  say.
+- **A head count can settle it,** if it's taken on that crossing, or on one with no blank between
+  them.
+- **A range takes the corrected counts as true.** It doesn't allow for errors that remain in the
+  working counters, so the real load can still lie outside it.
+
+The older correction is given 0 for a missing count, as the operator does.
+
 ## What's proved
 The proofs start from a trip that has been read, and stop before anything is turned into text. They
 cover every run that gives an answer, but not one that crashes.
@@ -54,18 +81,28 @@ cover every run that gives an answer, but not one that crashes.
 **The correction** (src/balancing.stet):
 - Corrected boardings equal corrected departures.
 - Nobody leaves a boat who hadn't boarded at an earlier pier, and no count is negative.
-- Counts that are already consistent are left untouched, and so is every exact count.
+- Counts that are already consistent are left untouched, and so is every exact count that was given.
+  If the blanks can be filled so that a trip is consistent, no count that was given changes.
 - Every head count is matched exactly, or the trip is contradictory.
 - No other correction that keeps these rules is cheaper.
-- A trip is contradictory only if no correction could keep these rules. The head count or the stops
-  that it blames really can't be met, and all of the earlier head counts can be met together.
+- A trip is contradictory only if no filling and correction could keep these rules. The head count
+  or the stops that it blames really can't be met, and all of the earlier head counts can be met
+  together.
 - It never loops forever.
 
+**The range of a load** (src/filling.stet), with the corrected counts held:
+- No filling has a load below the lowest or above the highest, on any crossing.
+- Every load in the range can really happen, including both of its ends. If it's unlimited, so can
+  any load from the lowest up that fits in 64 bits.
+- Where a pier lacks both counts, at least one is filled with 0.
+
 **The comparison of a trip** (src/comparison.stet, src/older.stet):
-- The new version's loads are the correction's. Its busiest crossing is the first that has the
-  highest load, and if any load is above capacity, its status is over capacity.
-- The Python code is asked just once, and is given the trip's counts as they were read. The old
-  version's loads and busiest crossing are the ones that it returns.
+- The new version's loads are the correction's lowest. Its busiest crossing is the first that has
+  the greatest of those, and if any of them is above capacity, its status is over capacity.
+- Its highest loads are the tops of those ranges. The status at its highest follows from the
+  greatest of them, and is over capacity if any is unlimited.
+- The Python code is asked just once, and is given the trip's counts as they were read, with 0 for a
+  missing one. The old version's loads and busiest crossing are the ones that it returns.
 - Each version's passenger distance is the sum of its loads times their distances. Its status
   follows from the load on its busiest crossing, the capacity and the threshold.
 
@@ -73,16 +110,17 @@ cover every run that gives an answer, but not one that crashes.
 - The totals cover every trip that isn't contradictory, and no other.
 - The list of crowding changes names every trip whose status changes, and no other. The list of
   contradictory trips names just those.
+- The list of uncertain loads names every trip that has one, and no other.
 
 ## What's only tested
 - That the files and `--crowded-at` are read correctly, and that every trip and number then reaches
   the right place in the output. On small random trips, all that both commands print is compared
   with a plain model (src/expected.tests). The files are also read in random layouts. Bad input, the
   wording of a contradiction, the report's layout and exit codes 2 and 3 are tried by examples.
-- That a tie goes to the later counter. Whole trips are compared, count for count, with an
-  exhaustive search (src/model.tests).
+- That a tie goes to the later counter. Whole trips, with blanks and without, are compared count for
+  count with an exhaustive search (src/model.tests).
 - That a correction doesn't overflow, run out of stack or take too long. It's tried on 50,000 trips,
-  and on trips of up to 200,000 stops (test/large.py).
+  and on trips of up to 200,000 stops, with blanks and without (test/large.py).
 - The Python code: its loads and busiest crossing through the program, and its departures at the
   last pier, which are never printed, by test/older_correction.py.
 - That Python code which raises, dies or gives the wrong type ends with exit code 3, and that it
