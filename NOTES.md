@@ -1,7 +1,10 @@
 # Notes
 
 ## Open questions about the spec
-None.
+- **What if a trip can only be corrected by raising a 0?** Say that 0 board at Town, and a head count
+  finds 12 aboard as the boat leaves. Leaving the 0 alone would make the trip contradictory, which
+  rule 5 forbids, as a correction exists. So for now the zeros take the fewest people that will do,
+  and `off_change` or `on_change` shows it. Should such a trip be reported as contradictory instead?
 
 ## Rules that must always hold
 1. As many people get off a trip as got on.
@@ -10,19 +13,24 @@ None.
    is consistent, no count that was given changes.
 4. A head count is matched exactly, or the trip is reported as contradictory.
 5. A trip is called contradictory only if no filling and correction could work.
-6. Corrections are whole people, and are as small as the counters' reliabilities allow. An exact
-   counter's count is never corrected.
+6. Corrections are whole people, and are as small as the counters' reliabilities and rule 9 allow.
+   An exact counter's count is never corrected.
 7. Every trip whose crowding status changes is listed, and no other. The same goes for trips with an
    uncertain load.
 8. With the corrected counts held, every filling's load lies in the range shown for its crossing,
    and each finite end of that range can really happen.
+9. When counters disagree, a given count of 0 takes no share of the difference. Zeros are raised only
+   if no correction could leave them all alone (rule 5), and then by the fewest people in all.
+10. If the correction that would be chosen without rule 9 leaves every 0 alone, it's the one chosen.
 
 ## Other rules
 - Every head count is trusted, and is matched however large the correction. Leave a doubtful one out
   of the file.
 - A trip is contradictory when no filling and correction meets its head counts and its exact counts.
   Exact counts can also contradict each other, with no head count.
-- A counter's reliability doesn't depend on how many people it saw.
+- Above 0, a counter's reliability doesn't depend on how many people it saw.
+- Any other count is corrected, however far, before a 0 is raised. Zeros that have to be raised
+  share those people by the usual costs and ties. A 0 from an exact counter is never raised.
 - Crowding status goes by the load on the trip's busiest crossing: crowded from 80% of the boat's
   capacity, which an option changes, and over capacity above 100%.
 - The older correction is the one written here from the spec's description. It puts the whole
