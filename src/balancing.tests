@@ -50,6 +50,27 @@ test "a head count that exact counters rule out is a contradiction" {
   expect loads(stops) == [50, 80, 80, 0]
 }
 
+test "a head count raises a 0 if nothing else can meet it, and other zeros are left alone" {
+  var stops = stops_of([(0, 0), (0, 0), (0, 30), (36, 0)])
+  stops[0].head_count = 12
+  expect loads(stops) == [12, 12, 39, 0]
+}
+
+test "an exact count raises a 0 no further than it must, and others nearby are left alone" {
+  var stops = stops_of([(0, 0), (5, 300), (0, 0), (270, 0)])
+  stops[1].off.reliability = :exact
+  expect loads(stops) == [5, 285, 285, 0]
+}
+
+test "zeros that have to be raised share by cost, and a tie goes to the later one" {
+  var stops = stops_of([(0, 7), (0, 0), (0, 0)])
+  stops[0].on.reliability = :exact
+  expect loads(stops) == [7, 4, 0]
+
+  stops[2].off.reliability = :weighted(6)
+  expect loads(stops) == [7, 1, 0]
+}
+
 test "a head count at the last pier has to be 0" {
   var stops = stops_of([(0, 5), (4, 0)])
   stops[1].head_count = 1

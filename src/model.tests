@@ -3,8 +3,9 @@
 import ./balancing { Call }
 import ./trips { Reading, Stop }
 
-// One way to correct the counters so far. `changes` has how far each given count was moved.
-data Way { cost: Int, changes: List<Int>, counts: List<Int> }
+// One way to correct the counters so far. `invented` is how many people it adds to counts of 0, and
+// `changes` has how far each given count was moved.
+data Way { invented: Int, cost: Int, changes: List<Int>, counts: List<Int> }
 
 // Returns none if the counter can't be corrected to that number.
 fn cost_of(reading: Reading, people: Int) -> Int? {
@@ -16,8 +17,8 @@ fn cost_of(reading: Reading, people: Int) -> Int? {
   }
 }
 
-// Tries every number of people at one counter. `ways` has the best way to reach each load. Of two
-// that cost the same, that's the one that changes the earlier counters less.
+// Tries every number of people at one counter. `ways` has the best way to reach each load. That
+// invents the fewest people, then costs the least, and then changes the earlier counters least.
 fn step(ways: [Way?], reading: Reading, sign: Int) -> List<Way?> {
   List.filled_by(ways.size, after => {
     var best: Way? = none
@@ -25,11 +26,15 @@ fn step(ways: [Way?], reading: Reading, sign: Int) -> List<Way?> {
       way = so_far else continue
       people = sign * (after - before)
       cost = way.cost + (cost_of(reading, people) else continue)
-      if best is some(rival) and rival.cost < cost { continue }
+      invented = way.invented + if reading.count == 0 { people } else { 0 }
+      if best is some(rival) and (rival.invented, rival.cost) < (invented, cost) { continue }
       var changes = way.changes
       if reading.count is some(count) { changes.push((people - count).abs()) }
-      if best is some(rival) and rival.cost == cost and rival.changes < changes { continue }
-      best = Way { cost, changes, counts: way.counts + [people] }
+      if best is some(rival) and (rival.invented, rival.cost) == (invented, cost) {
+        if rival.changes < changes { continue }
+      }
+
+      best = Way { invented, cost, changes, counts: way.counts + [people] }
     }
 
     best
@@ -43,7 +48,7 @@ fn all_counted(stops: [Stop]) -> Int {
 
 // Returns each stop's departures and then its boardings, in one of the cheapest corrections.
 fn cheapest_counts(stops: [Stop]) -> List<Int>? {
-  var ways: List<Way?> = [Way { cost: 0, changes: [], counts: [] }]
+  var ways: List<Way?> = [Way { invented: 0, cost: 0, changes: [], counts: [] }]
   ways.grow_by(all_counted(stops), none)
   for stop in stops {
     ways = step(step(ways, stop.off, -1), stop.on, 1)

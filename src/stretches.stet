@@ -91,6 +91,28 @@ fn Flow.taker(self, gap: Int) -> Taker {
   Taker { weight, room: if @grows_to_close(gap) { gap.abs() } else { @reading.recorded() } }
 }
 
+// Returns a taker for each flow, with room only at the counts of 0, or only at the others.
+fn takers_of(flows: [Flow], gap: Int, at_zeros: Bool) -> List<Taker> {
+  flows.map(flow => {
+    if (flow.reading.count == 0) == at_zeros {
+      flow.taker(gap)
+    } else {
+      Taker { weight: 1, room: 0 }
+    }
+  })
+}
+
+// Returns each flow's share of a gap, or none if they haven't room. Counts of 0 take only what the
+// others have no room for, since without that a trip that can be corrected would be contradictory.
+fn share_gap(flows: [Flow], gap: Int) -> List<Int>? {
+  others = takers_of(flows, gap, at_zeros: false)
+  left_over = gap.abs() - others.sum(taker => taker.room)
+  if left_over <= 0 { return shares.split(gap.abs(), others) }
+
+  raised = try shares.split(left_over, takers_of(flows, gap, at_zeros: true))
+  List.filled_by(flows.size, at => others[at].room + raised[at])
+}
+
 // Returns a missing count that can take the whole gap. Any would be as cheap, but the first
 // boardings or the last departures keep the loads highest. With another, `settle` might split a
 // stretch at one blank after another, in quadratic time.
@@ -127,7 +149,7 @@ fn spread(flows: [Flow], start: Int, end: Int) -> List<Int>? {
   portions = if free_flow(flows, gap) is some(free) {
     all_to(free, gap.abs(), flows.size)
   } else {
-    try shares.split(gap.abs(), takers)
+    try share_gap(flows, gap)
   }
 
   var loads: List<Int> = [start]

@@ -21,6 +21,17 @@ test "a count shrinks no further than 0" {
   expect settle([on(1), on(50), off(21)], 0, 0) == [0, 0, 36, 0]
 }
 
+test "a count of 0 takes no share, however unreliable its counter is" {
+  best = Reliability.weighted(100)
+  expect settle([on(50, best), off(0), on(0), off(44, best)], 0, 0) == [0, 47, 47, 47, 0]
+  expect settle([on(44, best), off(0), on(0), off(50, best)], 0, 0) == [0, 47, 47, 47, 0]
+}
+
+test "counts of 0 share only what the others have no room for" {
+  expect settle([on(0), off(4), on(0, :weighted(2))], 0, 9) == [0, 6, 6, 9]
+  expect settle([on(0, :exact), off(4), on(0, :exact)], 0, 9) is none
+}
+
 test "a negative load is corrected even if the totals agree" {
   expect settle([on(10), off(14), on(9), off(5)], 0, 0) == [0, 12, 0, 7, 0]
 }
