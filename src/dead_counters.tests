@@ -1,24 +1,6 @@
 // Whole runs of the program on files with missing counts.
-import server/scenarios { CommandResult, run_command }
-import ./main
-
-const header = "trip,capacity,pier,off,on,head_count,km_to_next"
-const corrected_header = "{header},load,off_change,on_change,highest_load"
-const equal_counters = "Town,1,1\nQuay,1,1\nHolm,1,1\nIsle,1,1\n"
-
-fn run_on(command: Str, rows: Str, piers: Str) -> CommandResult {
-  counts = "{header}\n{rows}\n"
-  counters = "pier,off_reliability,on_reliability\n{piers}"
-  var outcome = CommandResult {}
-  scenarios.run(
-    main.main,
-    autostart: false,
-    files: [("counters", counters), ("counts", counts)],
-    () => { outcome = run_command("{command} counts counters") },
-  )
-
-  outcome
-}
+import server/scenarios { CommandResult }
+import ./runs { corrected_header, equal_counters, run_on }
 
 test "a filled count has no change, and other trips are corrected as usual" with scenarios {
   rows = """
