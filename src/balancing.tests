@@ -205,6 +205,24 @@ test "no other correction of a long stretch is cheaper" (seed: u64) {
   }
 }
 
+// A few boardings can't cover the departures, so these are the stretches that are split by closing
+// only part of their gap. Backward, it's the boardings that can't be covered.
+test "no other correction of a one-sided trip is cheaper" (seed: u64) {
+  var rng = random.new(seed), stops = List<Stop>()
+  fall = rng.below(2)
+  for at in 0..12 {
+    off = Reading { count: 1 + fall * (11 - at) / 3 + rng.below(2), reliability: :weighted(1) }
+    on = Reading { count: rng.below(4) / 3, reliability: Trust.all[rng.below(6)].reliability }
+    stops.push(Stop { pier: "P", off, on })
+  }
+
+  stops[11].on.count = 0
+  if rng.below(2) == 0 { stops[rng.below(11)].head_count = rng.below(3) }
+  expect_cheapest(stops)
+  expect_cheapest(stops.reversed()
+    .map(stop => Stop { ..stop, off: stop.on, on: stop.off, head_count: none }))
+}
+
 test "any counts may be missing" (trip: SmallTrip, seed: u64) {
   var rng = random.new(seed), stops = small_stops(trip)
   for edit stop in stops {

@@ -9,7 +9,7 @@ import ./trips { Weight }
 pub data Taker { weight: Weight, room: Size }
 
 // Returns how many people the counter takes, if none may cost more than `price`.
-fn Taker.share_at(self, price: Size) -> Int {
+pub fn Taker.share_at(self, price: Size) -> Int {
   claim 0 <= result <= @room
   claim result == 0 or @weight * (2 * result - 1) <= price
   claim result == @room or price < @weight * (2 * result + 1)

@@ -5,7 +5,7 @@
 import ./shares { Taker }
 import ./trips { Reading }
 
-part proofs/stretches, proofs/cheapest_stretch
+part splitting, proofs/stretches, proofs/cheapest_stretch
 
 pub type Direction = off | on
 pub data Flow { direction: Direction, reading: Reading }
@@ -175,21 +175,6 @@ fn spread(flows: [Flow], start: Int, end: Int) -> List<Int>? {
   loads
 }
 
-// Returns where the load is lowest. Of several such places it chooses the nearest to the middle, or
-// a boat that's one short at every pier would be split one pier at a time.
-fn lowest_point(loads: [Int]) -> Size {
-  proved require loads.size > 0
-  claim result < loads.size and every load in loads { load >= loads[result] }
-
-  middle = loads.size / 2
-  var lowest: Size = 0
-  for at, load in loads {
-    if (load, (at - middle).abs()) < (loads[lowest], (lowest - middle).abs()) { lowest = at }
-  }
-
-  lowest
-}
-
 // Returns the cheapest correction, or none if there isn't any.
 pub fn settle(flows: [Flow], start: Int, end: Int) -> List<Int>? {
   proved require start >= 0 and end >= 0
@@ -209,9 +194,10 @@ pub fn settle(flows: [Flow], start: Int, end: Int) -> List<Int>? {
 
   // Costs are convex, so a cheapest correction has the boat empty where the load fell furthest.
   // That makes two shorter stretches.
-  proof halves_can_be_corrected(flows, start, end, loads, lowest)
-  before = try settle(flows[..lowest], start, 0)
-  after = try settle(flows[lowest..], 0, end)
-  proof halves_are_cheapest(flows, start, end, loads, lowest, before, after)
+  (guide, split) = nearer_the_middle(flows, start, end, lowest) else (loads, lowest)
+  proof halves_can_be_corrected(flows, start, end, guide, split)
+  before = try settle(flows[..split], start, 0)
+  after = try settle(flows[split..], 0, end)
+  proof halves_are_cheapest(flows, start, end, guide, split, before, after)
   before + after[1..]
 }

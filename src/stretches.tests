@@ -41,6 +41,19 @@ test "a stretch is split at the most central of its lowest loads" {
   expect lowest_point([0, -2, 0, -1, 0, -1, 0]) == 1
 }
 
+test "a stretch whose counts nearly all shrink to 0 is split near its middle" {
+  // The departures fall along the route, or else they all tie.
+  fall = each(5, 0)
+  var flows = List<Flow>()
+  for at in 0..100 {
+    flows += [off(1_000 - fall * at), on(if at % 20 == 19 { 1 } else { 0 }, :exact)]
+  }
+
+  lowest = lowest_point(spread(flows, 0, 0) else panic("it has a correction"))
+  (_, split) = nearer_the_middle(flows, 0, 0, lowest) else panic("it has a better split")
+  expect lowest < 40 and 66 < split < 133
+}
+
 test "an exact count is kept, or there's no correction" {
   expect settle([on(50, :exact), off(44)], 0, 0) == [0, 50, 0]
   expect settle([on(50, :exact), off(44, :exact)], 0, 0) is none

@@ -8,7 +8,8 @@ import random
 import subprocess
 
 MAX_COUNT = 1_000_000
-RELIABILITIES = {"A": (1, 100), "B": (100, 1), "C": (7, 3), "D": (1, 1), "Gate": ("exact", 1)}
+RELIABILITIES = {"A": (1, 100), "B": (100, 1), "C": (7, 3), "D": (1, 1)}
+RELIABILITIES |= {"Gate": ("exact", 1), "Turnstile": (1, "exact")}
 rng = random.Random(1)
 
 
@@ -47,6 +48,7 @@ def check(trips):
     total_load, uncertain = 0, set()
     for name, stops in enumerate(trips):
         aboard, has_blanks = 0, any("" in (off, on) for _, off, on, _ in stops)
+        may_raise_zeros = any(pier == "Gate" or heads != "" for pier, _, _, heads in stops)
         for pier, counted_off, counted_on, head_count in [*stops, ("D", 50, 0, "")]:
             row = next(rows)
             off, on = int(row["off"]), int(row["on"])
@@ -56,6 +58,8 @@ def check(trips):
             assert int(row["load"]) == aboard and head_count in ("", aboard), row
             assert row["off_change"] == change(counted_off, off), row
             assert row["on_change"] == change(counted_on, on), row
+            assert may_raise_zeros or counted_off != 0 or off == 0, row
+            assert may_raise_zeros or counted_on != 0 or on == 0, row
             assert (counted_off, counted_on) != ("", "") or 0 in (off, on), row
             highest = math.inf if row["highest_load"] == "unlimited" else int(row["highest_load"])
             assert highest >= aboard, row
@@ -102,4 +106,12 @@ check([
     with_blanks([random_stop(MAX_COUNT) for _ in range(200_000)], 0.1),
     [("D", 1, "", "")] * 200_000,
     [("D", "", 1, "")] * 200_000,
+])
+
+# Hardly anyone boards, so nearly all of the departures shrink to 0. They fall along the route in one
+# trip, and tie in the other. Splitting these only at their lowest loads would take minutes.
+ONE_BOARDS = ("Turnstile", 0, 1, "")
+check([
+    [("D", MAX_COUNT - 5 * at, 0, "") if at % 40 else ONE_BOARDS for at in range(200_000)],
+    [("D", 1_000, 0, "") if at % 400 else ONE_BOARDS for at in range(200_000)],
 ])
