@@ -87,9 +87,39 @@ spec fn cost(stops: [Stop], calls: [Call]) -> Int {
     + trips.cost_of(stops[last].on, calls[last].on)
 }
 
+// Adds up the people who are added to counts of 0.
+spec fn invented(stops: [Stop], calls: [Call]) -> Int {
+  if stops.size == 0 or calls.size != stops.size { return 0 }
+  last = stops.size - 1
+  invented(stops[..last], calls[..last])
+    + trips.invented_by(stops[last].off, calls[last].off)
+    + trips.invented_by(stops[last].on, calls[last].on)
+}
+
+// The calls invent fewer people than the others do, or as many at no more cost.
+spec fn is_no_worse(stops: [Stop], calls: [Call], other: [Call]) -> Bool {
+  (invented(stops, calls), cost(stops, calls)) <= (invented(stops, other), cost(stops, other))
+}
+
 spec fn is_cheapest(stops: [Stop], calls: [Call]) -> Bool {
   every other: List<Call> {
-    if is_correction(stops, other) { cost(stops, calls) <= cost(stops, other) }
+    if is_correction(stops, other) { is_no_worse(stops, calls, other) }
+  }
+}
+
+// Nobody gets off or on where a counter saw nobody.
+spec fn leaves_zeros(stops: [Stop], calls: [Call]) -> Bool {
+  calls.size == stops.size and every at, stop in stops {
+    (stop.off.count != 0 or calls[at].off == 0) and (stop.on.count != 0 or calls[at].on == 0)
+  }
+}
+
+// If any correction leaves the zeros alone, so do these calls, and they cost no more than it does.
+spec fn spares_zeros(stops: [Stop], calls: [Call]) -> Bool {
+  every other: List<Call> {
+    if is_correction(stops, other) and leaves_zeros(stops, other) {
+      leaves_zeros(stops, calls) and cost(stops, calls) <= cost(stops, other)
+    }
   }
 }
 
@@ -158,12 +188,14 @@ fn correct_stretch(stops: [Stop], start: Int, end: Int) -> List<Call>? {
   calls
 }
 
-// Returns the cheapest correction, where changing a count by n costs n * n times its weight, and
-// filling a missing one costs nothing. Of the ways to fill those, it takes the lowest loads.
+// Returns the cheapest correction that leaves counts of 0 alone, or if none does, the cheapest that
+// adds the fewest people to them. Changing a count by n costs n * n times its weight, and filling a
+// missing one costs nothing. Of the ways to fill those, it takes the lowest loads.
 pub fn correct(stops: [Stop]) -> List<Call> {
   claim terminates
   claim if succeeds { is_correction(stops, result) }
   claim if succeeds { is_cheapest(stops, result) }
+  claim if succeeds { spares_zeros(stops, result) }
   claim if succeeds { is_lowest(stops, result) }
   claim if can_be_corrected(stops) { succeeds }
   claim if fails Contradiction(reason) { is_reason(stops, reason) }
@@ -214,5 +246,6 @@ pub fn correct(stops: [Stop]) -> List<Call> {
   lowest = lowest_filling(stops, calls)
   proof loads_add_up(stops, lowest)
   proof cheapest_is_untouched(stops, lowest)
+  proof cheapest_spares_zeros(stops, lowest)
   lowest
 }

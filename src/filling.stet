@@ -128,6 +128,7 @@ fn lowest_filling(stops: [Stop], calls: [Call]) -> List<Call> {
   proved require is_correction(stops, calls)
   claim is_correction(stops, result) and same_given_counts(stops, calls, result)
   claim cost(stops, result) == cost(stops, calls)
+    and invented(stops, result) == invented(stops, calls)
   claim is_lowest(stops, result)
 
   loads = lowest_loads(stops, calls)

@@ -66,6 +66,8 @@ fn central_share(flows: [Flow], start: Int, end: Int, gap: Int) -> Int {
 // split after split. Closing only part of the gap moves it toward the middle, and the boat is empty
 // there too. This returns such loads and their lowest point, if they're needed and there are any.
 fn nearer_the_middle(flows: [Flow], start: Int, end: Int, lowest: Size) -> (List<Int>, Size)? {
+  claim if result is some((loads, split)) { shows_split(flows, start, end, loads, split) }
+
   gap = end - start - flows.sum(flow => flow.change())
   if split_off(flows, gap, lowest) > flows.size / 4 { return none }
 

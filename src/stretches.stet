@@ -52,19 +52,33 @@ pub spec fn cost(flows: [Flow], loads: [Int]) -> Int {
   cost(flows[..last], loads[..last + 1]) + flow_cost(flows[last], loads[last + 1] - loads[last])
 }
 
-// No correction costs less than these loads.
+pub spec fn flow_invented(flow: Flow, rise: Int) -> Int {
+  trips.invented_by(flow.reading, if flow.direction == :on { rise } else { -rise })
+}
+
+pub spec fn invented(flows: [Flow], loads: [Int]) -> Int {
+  if flows.size == 0 or loads.size != flows.size + 1 { return 0 }
+  last = flows.size - 1
+  invented(flows[..last], loads[..last + 1])
+    + flow_invented(flows[last], loads[last + 1] - loads[last])
+}
+
+// The loads add fewer people to counts of 0 than the others do, or as many at no more cost.
+pub spec fn is_no_worse(flows: [Flow], loads: [Int], other: [Int]) -> Bool {
+  (invented(flows, loads), cost(flows, loads)) <= (invented(flows, other), cost(flows, other))
+}
+
+// No correction is better than these loads.
 pub spec fn is_cheapest(flows: [Flow], start: Int, end: Int, loads: [Int]) -> Bool {
   every other: Candidate {
-    if is_correction(flows, start, end, other.loads) {
-      cost(flows, loads) <= cost(flows, other.loads)
-    }
+    if is_correction(flows, start, end, other.loads) { is_no_worse(flows, loads, other.loads) }
   }
 }
 
 // The same, even among loads that go negative.
 spec fn is_cheapest_connection(flows: [Flow], start: Int, end: Int, loads: [Int]) -> Bool {
   every other: Candidate {
-    if connects(flows, start, end, other.loads) { cost(flows, loads) <= cost(flows, other.loads) }
+    if connects(flows, start, end, other.loads) { is_no_worse(flows, loads, other.loads) }
   }
 }
 
@@ -93,6 +107,8 @@ fn Flow.taker(self, gap: Int) -> Taker {
 
 // Returns a taker for each flow, with room only at the counts of 0, or only at the others.
 fn takers_of(flows: [Flow], gap: Int, at_zeros: Bool) -> List<Taker> {
+  claim are_takers_of(flows, gap, at_zeros, result)
+
   flows.map(flow => {
     if (flow.reading.count == 0) == at_zeros {
       flow.taker(gap)
@@ -105,12 +121,25 @@ fn takers_of(flows: [Flow], gap: Int, at_zeros: Bool) -> List<Taker> {
 // Returns each flow's share of a gap, or none if they haven't room. Counts of 0 take only what the
 // others have no room for, since without that a trip that can be corrected would be contradictory.
 fn share_gap(flows: [Flow], gap: Int) -> List<Int>? {
+  claim (result is none) == (flows.sum(flow => room(flow, gap)) < gap.abs())
+  claim if result is some(portions) {
+    portions.sum() == gap.abs() and has_price(flows, gap, portions)
+  }
+
   others = takers_of(flows, gap, at_zeros: false)
   left_over = gap.abs() - others.sum(taker => taker.room)
-  if left_over <= 0 { return shares.split(gap.abs(), others) }
+  proof rooms_add_up(flows, gap, others, takers_of(flows, gap, at_zeros: true))
+  if left_over <= 0 {
+    portions = try shares.split(gap.abs(), others)
+    proof others_have_price(flows, gap, others, portions)
+    return portions
+  }
 
-  raised = try shares.split(left_over, takers_of(flows, gap, at_zeros: true))
-  List.filled_by(flows.size, at => others[at].room + raised[at])
+  zeros = takers_of(flows, gap, at_zeros: true)
+  raised = try shares.split(left_over, zeros)
+  portions = List.filled_by(flows.size, at => others[at].room + raised[at])
+  proof zeros_have_price(flows, gap, others, zeros, raised, portions)
+  portions
 }
 
 // Returns a missing count that can take the whole gap. Any would be as cheap, but the first
@@ -144,8 +173,7 @@ fn spread(flows: [Flow], start: Int, end: Int) -> List<Int>? {
   }
 
   gap = end - start - flows.sum(flow => flow.change())
-  takers = flows.map(flow => flow.taker(gap))
-  proof correction_needs_room(flows, start, end, gap, takers)
+  proof correction_needs_room(flows, start, end, gap)
   portions = if free_flow(flows, gap) is some(free) {
     all_to(free, gap.abs(), flows.size)
   } else {
@@ -168,7 +196,7 @@ fn spread(flows: [Flow], start: Int, end: Int) -> List<Int>? {
     if has_free_flow(flows, gap) {
       free_is_cheapest(flows, start, end, loads)
     } else {
-      sharing_is_cheapest(flows, start, end, gap, takers, portions, loads)
+      sharing_is_cheapest(flows, start, end, gap, portions, loads)
     }
   }
 

@@ -51,6 +51,11 @@ pub spec fn cost_of(reading: Reading, people: Int) -> Int {
   weight * (people - count) * (people - count)
 }
 
+// How many people are invented by correcting a reading to `people`, where its counter saw nobody.
+pub spec fn invented_by(reading: Reading, people: Int) -> Int {
+  if reading.count == 0 { people } else { 0 }
+}
+
 // People get off before others get on. A head count is taken after both, as the boat leaves.
 pub data Stop { pier: Text, off: Reading, on: Reading, head_count: Count? = none }
 

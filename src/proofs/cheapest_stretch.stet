@@ -3,6 +3,10 @@
 // `spread` is cheapest because there's one price of a person at which every counter is content with
 // its share. That price is 0 if a missing count takes the gap. Splitting at the lowest load loses
 // nothing, because any correction can be made to empty there at no extra cost.
+//
+// Corrections are compared by the people they invent, and only then by cost. So a price has those
+// two parts too: a person is worth one invented person if zeros are being raised, and otherwise
+// none.
 part of stretches
 
 spec fn toward(gap: Int, people: Int) -> Int {
@@ -12,6 +16,10 @@ spec fn toward(gap: Int, people: Int) -> Int {
 // What the last person of a share costs, and what one more would.
 spec fn last_cost(taker: Taker, share: Int) -> Int { taker.weight * (2 * share - 1) }
 spec fn next_cost(taker: Taker, share: Int) -> Int { taker.weight * (2 * share + 1) }
+
+spec fn weight_of(flow: Flow) -> Int {
+  if flow.reading.reliability is :weighted(weight) { weight } else { 1 }
+}
 
 // This is what `shares.split` claims.
 spec fn is_sharing(people: Int, takers: [Taker], portions: [Int]) -> Bool {
@@ -27,10 +35,32 @@ spec fn is_sharing(people: Int, takers: [Taker], portions: [Int]) -> Bool {
     }
 }
 
-// The counter's last person cost no more than the price, and its next would cost no less.
-spec fn is_content(taker: Taker, share: Int, people: Int, price: Int) -> Bool {
-  (share == 0 or last_cost(taker, share) <= price)
-    and (share == taker.room and share < people or price <= next_cost(taker, share))
+// The counter's last person cost no more than the price, and its next would cost no less. That's
+// for the kind of count that's sharing. Otherwise a 0 takes nothing, and another count takes all it
+// can.
+spec fn is_content(flow: Flow, gap: Int, share: Int, raises_zeros: Bool, price: Int) -> Bool {
+  is_full = share == room(flow, gap) and share < gap.abs()
+  0 <= share <= room(flow, gap)
+    and if (flow.reading.count == 0) == raises_zeros {
+      (share == 0 or weight_of(flow) * (2 * share - 1) <= price)
+        and (is_full or price <= weight_of(flow) * (2 * share + 1))
+    } else if raises_zeros {
+      is_full
+    } else {
+      share == 0
+    }
+}
+
+spec data Price { raises_zeros: Bool, cost: Int }
+
+spec fn is_price(flows: [Flow], gap: Int, portions: [Int], price: Price) -> Bool {
+  price.cost >= 0 and portions.size == flows.size and every at, flow in flows {
+    is_content(flow, gap, portions[at], price.raises_zeros, price.cost)
+  }
+}
+
+spec fn has_price(flows: [Flow], gap: Int, portions: [Int]) -> Bool {
+  any price: Price { is_price(flows, gap, portions, price) }
 }
 
 // Returns the cost of the dearest person that the first `done` counters took.
@@ -46,6 +76,48 @@ spec fn dearest(takers: [Taker], portions: [Int], done: Int) -> Int {
   max(dearest(takers, portions, done - 1), last_cost(takers[done - 1], portions[done - 1]))
 }
 
+// At the cost of the dearest person taken, no counter would rather take more or fewer.
+proof fn others_have_price(flows: [Flow], gap: Int, others: [Taker], portions: [Int]) {
+  require are_takers_of(flows, gap, false, others) and is_sharing(gap.abs(), others, portions)
+  claim has_price(flows, gap, portions)
+
+  spec price = Price { raises_zeros: false, cost: dearest(others, portions, others.size) }
+  prove is_price(flows, gap, portions, price)
+}
+
+proof fn portions_add_up(others: [Taker], raised: [Int], portions: [Int]) {
+  require raised.size == others.size and portions.size == others.size
+  require every at, portion in portions { portion == others[at].room + raised[at] }
+  claim portions.sum() == others.sum(taker => taker.room) + raised.sum()
+
+  spec last = others.size - 1
+  if last >= 0 {
+    portions_add_up(others[..last], raised[..last], portions[..last])
+  }
+}
+
+proof fn zeros_have_price(
+  flows: [Flow],
+  gap: Int,
+  others: [Taker],
+  zeros: [Taker],
+  raised: [Int],
+  portions: [Int],
+) {
+  spec left_over = gap.abs() - others.sum(taker => taker.room)
+
+  require are_takers_of(flows, gap, false, others) and are_takers_of(flows, gap, true, zeros)
+  require left_over > 0 and is_sharing(left_over, zeros, raised) and portions.size == flows.size
+  require every at, portion in portions { portion == others[at].room + raised[at] }
+
+  claim portions.sum() == gap.abs() and has_price(flows, gap, portions)
+
+  portions_add_up(others, raised, portions)
+  spec price = Price { raises_zeros: true, cost: dearest(zeros, raised, zeros.size) }
+  prove every at in 0..flows.size { others[at].room < gap.abs() }
+  prove is_price(flows, gap, portions, price)
+}
+
 proof fn square_is_above_tangent(weight: Int, share: Int, other: Int, price: Int) {
   require weight >= 1 and price >= 0
   require other >= share or share == 0 or weight * (2 * share - 1) <= price
@@ -53,45 +125,82 @@ proof fn square_is_above_tangent(weight: Int, share: Int, other: Int, price: Int
   claim weight * other * other - weight * share * share >= price * (other - share)
 }
 
-// A content counter can't move the load any other way for less than the price.
-proof fn flow_pays_price(
-  flow: Flow,
-  gap: Int,
-  taker: Taker,
-  share: Int,
-  price: Int,
-  rise: Int,
-  other: Int,
-) {
-  require taker.room == room(flow, gap) and 0 <= share <= taker.room and price >= 0
-  require flow.reading.reliability is not :weighted(_)
-    or flow.reading.reliability == :weighted(taker.weight)
-  require is_content(taker, share, gap.abs(), price) and not flow.closes_for_free(gap)
-  require rise == flow.change() + toward(gap, share) and allows(flow, 0, other)
-  claim flow_cost(flow, other) - flow_cost(flow, rise) >= toward(gap, price) * (other - rise)
-
-  if flow.reading.count is none or flow.reading.reliability == :exact { return }
-  spec moved = toward(gap, other - flow.change())
-  square_is_above_tangent(taker.weight, share, moved, price)
-  prove flow_cost(flow, other) == taker.weight * moved * moved
-  prove flow_cost(flow, rise) == taker.weight * share * share
-  prove toward(gap, price) * (other - rise) == price * (moved - share)
+// Changing the flow from `rise` to `other` takes at least this much for each person that it adds.
+spec fn pays(flow: Flow, rise: Int, other: Int, invents: Int, costs: Int) -> Bool {
+  (
+    flow_invented(flow, other) - flow_invented(flow, rise),
+    flow_cost(flow, other) - flow_cost(flow, rise),
+  ) >= (invents * (other - rise), costs * (other - rise))
 }
 
-proof fn loads_pay_price(flows: [Flow], loads: [Int], other: [Int], price: Int) {
+spec fn invents_at(gap: Int, price: Price) -> Int {
+  if price.raises_zeros { toward(gap, 1) } else { 0 }
+}
+
+// A content counter can't move the load any other way for less than the price.
+proof fn flow_pays_price(flow: Flow, gap: Int, share: Int, price: Price, rise: Int, other: Int) {
+  require price.cost >= 0 and is_content(flow, gap, share, price.raises_zeros, price.cost)
+  require not flow.closes_for_free(gap)
+  require rise == flow.change() + toward(gap, share) and allows(flow, 0, other)
+  claim pays(flow, rise, other, invents_at(gap, price), toward(gap, price.cost))
+
+  if flow.reading.count is none or flow.reading.reliability == :exact { return }
+  if (flow.reading.count == 0) != price.raises_zeros { return }
+  spec moved = toward(gap, other - flow.change())
+  square_is_above_tangent(weight_of(flow), share, moved, price.cost)
+  prove flow_cost(flow, other) == weight_of(flow) * moved * moved
+  prove flow_cost(flow, rise) == weight_of(flow) * share * share
+  prove toward(gap, price.cost) * (other - rise) == price.cost * (moved - share)
+}
+
+proof fn loads_pay_price(flows: [Flow], loads: [Int], other: [Int], invents: Int, costs: Int) {
   require loads.size == flows.size + 1 and other.size == loads.size and other[0] == loads[0]
-  require every at in 0..flows.size {
-    flow_cost(flows[at], other[at + 1] - other[at])
-        - flow_cost(flows[at], loads[at + 1] - loads[at])
-      >= price * ((other[at + 1] - other[at]) - (loads[at + 1] - loads[at]))
+  require every at, flow in flows {
+    pays(flow, loads[at + 1] - loads[at], other[at + 1] - other[at], invents, costs)
   }
 
-  claim cost(flows, other) - cost(flows, loads) >= price * (other[flows.size] - loads[flows.size])
+  spec added = other[flows.size] - loads[flows.size]
+  claim (invented(flows, other) - invented(flows, loads), cost(flows, other) - cost(flows, loads))
+    >= (invents * added, costs * added)
 
   spec size = flows.size
   if size > 0 {
-    loads_pay_price(flows[..size - 1], loads[..size], other[..size], price)
+    loads_pay_price(flows[..size - 1], loads[..size], other[..size], invents, costs)
   }
+}
+
+proof fn priced_is_no_worse(
+  flows: [Flow],
+  gap: Int,
+  portions: [Int],
+  price: Price,
+  loads: [Int],
+  other: [Int],
+) {
+  require loads.size == flows.size + 1 and connects(flows, loads[0], loads[flows.size], other)
+  require is_price(flows, gap, portions, price) and not has_free_flow(flows, gap)
+  require every at, flow in flows {
+    loads[at + 1] - loads[at] == flow.change() + toward(gap, portions[at])
+  }
+
+  claim is_no_worse(flows, loads, other)
+
+  spec invents = invents_at(gap, price)
+  spec costs = toward(gap, price.cost)
+  prove every at, flow in flows {
+    pays(flow, loads[at + 1] - loads[at], other[at + 1] - other[at], invents, costs)
+  } by {
+    flow_pays_price(
+      flow,
+      gap,
+      portions[at],
+      price,
+      loads[at + 1] - loads[at],
+      other[at + 1] - other[at],
+    )
+  }
+
+  loads_pay_price(flows, loads, other, invents, costs)
 }
 
 proof fn sharing_is_cheapest(
@@ -99,58 +208,41 @@ proof fn sharing_is_cheapest(
   start: Int,
   end: Int,
   gap: Int,
-  takers: [Taker],
   portions: [Int],
   loads: [Int],
 ) {
-  require connects(flows, start, end, loads) and takers.size == flows.size
-  require is_sharing(gap.abs(), takers, portions) and not has_free_flow(flows, gap)
+  require connects(flows, start, end, loads)
+  require has_price(flows, gap, portions) and not has_free_flow(flows, gap)
   require every at, flow in flows {
-    takers[at].room == room(flow, gap)
-      and (flow.reading.reliability == :exact
-        or flow.reading.reliability == :weighted(takers[at].weight))
-      and loads[at + 1] - loads[at] == flow.change() + toward(gap, portions[at])
+    loads[at + 1] - loads[at] == flow.change() + toward(gap, portions[at])
   }
 
   claim is_cheapest_connection(flows, start, end, loads)
 
-  spec price = dearest(takers, portions, takers.size)
-
-  // At the cost of the dearest person taken, no counter would rather take more or fewer.
-  prove every at in 0..takers.size { is_content(takers[at], portions[at], gap.abs(), price) }
-  prove every other: Candidate {
-    if connects(flows, start, end, other.loads) { cost(flows, loads) <= cost(flows, other.loads) }
+  prove every price: Price {
+    if is_price(flows, gap, portions, price) { is_cheapest_connection(flows, start, end, loads) }
   } by {
-    prove every at in 0..flows.size {
-      flow_cost(flows[at], other.loads[at + 1] - other.loads[at])
-          - flow_cost(flows[at], loads[at + 1] - loads[at])
-        >= toward(gap, price)
-          * ((other.loads[at + 1] - other.loads[at]) - (loads[at + 1] - loads[at]))
+    prove every other: Candidate {
+      if connects(flows, start, end, other.loads) { is_no_worse(flows, loads, other.loads) }
     } by {
-      flow_pays_price(
-        flows[at],
-        gap,
-        takers[at],
-        portions[at],
-        price,
-        loads[at + 1] - loads[at],
-        other.loads[at + 1] - other.loads[at],
-      )
+      priced_is_no_worse(flows, gap, portions, price, loads, other.loads)
     }
-
-    loads_pay_price(flows, loads, other.loads, toward(gap, price))
   }
 }
 
 proof fn free_is_cheapest(flows: [Flow], start: Int, end: Int, loads: [Int]) {
   require connects(flows, start, end, loads)
-  require every at, flow in flows { flow_cost(flow, loads[at + 1] - loads[at]) == 0 }
+  require every at, flow in flows {
+    flow_cost(flow, loads[at + 1] - loads[at]) == 0
+      and flow_invented(flow, loads[at + 1] - loads[at]) == 0
+  }
+
   claim is_cheapest_connection(flows, start, end, loads)
 
   prove every other: Candidate {
-    if connects(flows, start, end, other.loads) { cost(flows, loads) <= cost(flows, other.loads) }
+    if connects(flows, start, end, other.loads) { is_no_worse(flows, loads, other.loads) }
   } by {
-    loads_pay_price(flows, loads, other.loads, 0)
+    loads_pay_price(flows, loads, other.loads, 0, 0)
   }
 }
 
@@ -183,6 +275,8 @@ proof fn uncrossing_costs_no_more(
 ) {
   require loads.size == flows.size + 1 and is_uncrossing(loads, other, lift, lower, upper)
   claim cost(flows, lower) + cost(flows, upper) <= cost(flows, loads) + cost(flows, other)
+  claim invented(flows, lower) + invented(flows, upper)
+    == invented(flows, loads) + invented(flows, other)
 
   spec size = flows.size
   if size == 0 { return }
@@ -206,15 +300,17 @@ proof fn uncrossing_costs_no_more(
 proof fn cost_splits(flows: [Flow], loads: [Int], at: Int) {
   require loads.size == flows.size + 1 and 0 <= at <= flows.size
   claim cost(flows, loads) == cost(flows[..at], loads[..at + 1]) + cost(flows[at..], loads[at..])
+  claim invented(flows, loads)
+    == invented(flows[..at], loads[..at + 1]) + invented(flows[at..], loads[at..])
 
   if at < flows.size {
     cost_splits(flows[..flows.size - 1], loads[..flows.size], at)
   }
 }
 
-proof fn is_no_dearer(flows: [Flow], start: Int, end: Int, loads: [Int], other: Candidate) {
+pub proof fn is_no_dearer(flows: [Flow], start: Int, end: Int, loads: [Int], other: Candidate) {
   require is_cheapest(flows, start, end, loads) and is_correction(flows, start, end, other.loads)
-  claim cost(flows, loads) <= cost(flows, other.loads)
+  claim is_no_worse(flows, loads, other.loads)
 }
 
 proof fn connection_is_no_dearer(
@@ -226,7 +322,7 @@ proof fn connection_is_no_dearer(
 ) {
   require is_cheapest_connection(flows, start, end, loads)
     and connects(flows, start, end, other.loads)
-  claim cost(flows, loads) <= cost(flows, other.loads)
+  claim is_no_worse(flows, loads, other.loads)
 }
 
 proof fn halves_are_no_dearer(
@@ -239,19 +335,20 @@ proof fn halves_are_no_dearer(
   after: [Int],
   other: [Int],
 ) {
-  require connects(flows, start, end, loads) and is_cheapest_connection(flows, start, end, loads)
-  require 0 <= lowest < loads.size and loads[lowest] < 0
-  require every load in loads { load >= loads[lowest] }
+  require shows_split(flows, start, end, loads, lowest)
   require is_cheapest(flows[..lowest], start, 0, before)
     and is_cheapest(flows[lowest..], 0, end, after)
   require is_correction(flows, start, end, other)
-  claim cost(flows[..lowest], before) + cost(flows[lowest..], after) <= cost(flows, other)
+  claim (
+    invented(flows[..lowest], before) + invented(flows[lowest..], after),
+    cost(flows[..lowest], before) + cost(flows[lowest..], after),
+  ) <= (invented(flows, other), cost(flows, other))
 
   spec lift = -loads[lowest]
   spec lower = range_list(0, loads.size).map(at => min(other[at], loads[at] + lift))
   spec upper = range_list(0, loads.size).map(at => max(other[at] - lift, loads[at]))
   uncrossing_costs_no_more(flows, loads, other, lift, lower, upper)
-  connection_is_no_dearer(flows, start, end, loads, Candidate { loads: upper })
+  connection_is_no_dearer(flows, start, loads[flows.size], loads, Candidate { loads: upper })
   prove is_correction(flows, start, end, lower) and lower[lowest] == 0
   cost_splits(flows, lower, lowest)
 
@@ -272,9 +369,7 @@ proof fn halves_are_cheapest(
   before: [Int],
   after: [Int],
 ) {
-  require connects(flows, start, end, loads) and is_cheapest_connection(flows, start, end, loads)
-  require 0 <= lowest < loads.size and loads[lowest] < 0
-  require every load in loads { load >= loads[lowest] }
+  require shows_split(flows, start, end, loads, lowest)
   require connects(flows[..lowest], start, 0, before) and connects(flows[lowest..], 0, end, after)
   require is_cheapest(flows[..lowest], start, 0, before)
     and is_cheapest(flows[lowest..], 0, end, after)
@@ -283,9 +378,7 @@ proof fn halves_are_cheapest(
   spec joined = before + after[1..]
   cost_splits(flows, joined, lowest)
   prove every other: Candidate {
-    if is_correction(flows, start, end, other.loads) {
-      cost(flows, joined) <= cost(flows, other.loads)
-    }
+    if is_correction(flows, start, end, other.loads) { is_no_worse(flows, joined, other.loads) }
   } by {
     halves_are_no_dearer(flows, start, end, loads, lowest, before, after, other.loads)
   }

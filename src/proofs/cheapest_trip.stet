@@ -4,18 +4,14 @@ part of balancing
 
 spec fn is_cheapest_between(stops: [Stop], start: Int, end: Int, calls: [Call]) -> Bool {
   every other: Attempt {
-    if goes_between(stops, start, end, other.calls) {
-      cost(stops, calls) <= cost(stops, other.calls)
-    }
+    if goes_between(stops, start, end, other.calls) { is_no_worse(stops, calls, other.calls) }
   }
 }
 
 // No correction of the trip is cheaper over the stops that these calls cover.
 spec fn is_cheapest_so_far(stops: [Stop], calls: [Call]) -> Bool {
   calls.size <= stops.size and every other: List<Call> {
-    if is_correction(stops, other) {
-      cost(stops[..calls.size], calls) <= cost(stops[..calls.size], other[..calls.size])
-    }
+    if is_correction(stops, other) { is_no_worse(stops[..calls.size], calls, other[..calls.size]) }
   }
 }
 
@@ -29,6 +25,7 @@ spec fn are_calls_of(loads: [Int], calls: [Call]) -> Bool {
 proof fn costs_agree(stops: [Stop], flows: [Flow], loads: [Int], calls: [Call]) {
   require are_flows_of(stops, flows) and are_calls_of(loads, calls) and calls.size == stops.size
   claim cost(stops, calls) == stretches.cost(flows, loads)
+  claim invented(stops, calls) == stretches.invented(flows, loads)
 
   if stops.size == 0 { return }
   spec last = stops.size - 1
@@ -51,18 +48,22 @@ proof fn calls_are_cheapest(
   claim is_cheapest_between(stops, start, end, calls)
 
   prove every other: Attempt {
-    if goes_between(stops, start, end, other.calls) {
-      cost(stops, calls) <= cost(stops, other.calls)
-    }
+    if goes_between(stops, start, end, other.calls) { is_no_worse(stops, calls, other.calls) }
   } by {
     calls_correct_flows(stops, start, end, flows, other.calls)
+    costs_agree(stops, flows, loads, calls)
     costs_agree(stops, flows, loads_of(start, other.calls), other.calls)
+    stretches.is_no_dearer(flows, start, end, loads, stretches.Candidate {
+      loads: loads_of(start, other.calls),
+    })
   }
 }
 
 proof fn cost_splits(stops: [Stop], calls: [Call], at: Int) {
   require calls.size == stops.size and 0 <= at <= stops.size
   claim cost(stops, calls) == cost(stops[..at], calls[..at]) + cost(stops[at..], calls[at..])
+  claim invented(stops, calls)
+    == invented(stops[..at], calls[..at]) + invented(stops[at..], calls[at..])
 
   if at < stops.size {
     cost_splits(stops[..stops.size - 1], calls[..stops.size - 1], at)
@@ -72,7 +73,7 @@ proof fn cost_splits(stops: [Stop], calls: [Call], at: Int) {
 proof fn is_no_dearer(stops: [Stop], start: Int, end: Int, calls: [Call], other: Attempt) {
   require is_cheapest_between(stops, start, end, calls)
     and goes_between(stops, start, end, other.calls)
-  claim cost(stops, calls) <= cost(stops, other.calls)
+  claim is_no_worse(stops, calls, other.calls)
 }
 
 proof fn stays_cheapest(
@@ -92,7 +93,7 @@ proof fn stays_cheapest(
   cost_splits(stops[..last + 1], calls + stretch, first)
   prove every other: List<Call> {
     if is_correction(stops, other) {
-      cost(stops[..last + 1], calls + stretch) <= cost(stops[..last + 1], other[..last + 1])
+      is_no_worse(stops[..last + 1], calls + stretch, other[..last + 1])
     }
   } by {
     cost_splits(stops[..last + 1], other[..last + 1], first)
@@ -110,10 +111,31 @@ proof fn only_untouched_is_free(stops: [Stop], calls: [Call]) {
   if last >= 0 { only_untouched_is_free(stops[..last], calls[..last]) }
 }
 
+proof fn only_zeros_invent(stops: [Stop], calls: [Call]) {
+  require could_happen(stops, 0, calls)
+  claim invented(stops, calls) >= 0 and (invented(stops, calls) == 0) == leaves_zeros(stops, calls)
+
+  spec last = stops.size - 1
+  if last >= 0 { only_zeros_invent(stops[..last], calls[..last]) }
+}
+
+proof fn cheapest_spares_zeros(stops: [Stop], calls: [Call]) {
+  require is_correction(stops, calls) and is_cheapest(stops, calls)
+  claim spares_zeros(stops, calls)
+
+  only_zeros_invent(stops, calls)
+  prove every other: List<Call> {
+    if is_correction(stops, other) and leaves_zeros(stops, other) { invented(stops, other) == 0 }
+  } by {
+    only_zeros_invent(stops, other)
+  }
+}
+
 // If some correction changes no count then it's free, and so the cheapest changes none either.
 proof fn cheapest_is_untouched(stops: [Stop], calls: [Call]) {
   require is_correction(stops, calls) and is_cheapest(stops, calls)
   claim if can_be_filled(stops) { is_untouched(stops, calls) }
 
+  cheapest_spares_zeros(stops, calls)
   only_untouched_is_free(stops, calls)
 }

@@ -11,6 +11,7 @@ spec fn same_given_counts(stops: [Stop], calls: [Call], other: [Call]) -> Bool {
 proof fn filling_is_free(stops: [Stop], calls: [Call], other: [Call]) {
   require same_given_counts(stops, calls, other)
   claim cost(stops, other) == cost(stops, calls)
+    and invented(stops, other) == invented(stops, calls)
 
   spec last = stops.size - 1
   if last >= 0 { filling_is_free(stops[..last], calls[..last], other[..last]) }

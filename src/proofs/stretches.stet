@@ -15,35 +15,65 @@ spec fn room(flow: Flow, gap: Int) -> Int {
   if (flow.direction == :on) == (gap > 0) { gap.abs() } else { flow.reading.recorded() }
 }
 
+spec fn are_takers_of(flows: [Flow], gap: Int, at_zeros: Bool, takers: [Taker]) -> Bool {
+  takers.size == flows.size and every at, flow in flows {
+    if (flow.reading.count == 0) == at_zeros {
+      takers[at].room == room(flow, gap) and takers[at].weight == weight_of(flow)
+    } else {
+      takers[at].room == 0
+    }
+  }
+}
+
+proof fn rooms_add_up(flows: [Flow], gap: Int, others: [Taker], zeros: [Taker]) {
+  require are_takers_of(flows, gap, false, others) and are_takers_of(flows, gap, true, zeros)
+  claim flows.sum(flow => room(flow, gap))
+    == others.sum(taker => taker.room) + zeros.sum(taker => taker.room)
+
+  spec last = flows.size - 1
+  if last >= 0 {
+    rooms_add_up(flows[..last], gap, others[..last], zeros[..last])
+  }
+}
+
 // Unless one flow has room for the whole gap, no correction moves the load by more than the room.
-proof fn moves_within_room(flows: [Flow], loads: [Int], gap: Int, takers: [Taker], done: Int) {
-  require 0 <= done <= flows.size and takers.size == flows.size and loads.size == flows.size + 1
+proof fn moves_within_room(flows: [Flow], loads: [Int], gap: Int, done: Int) {
+  require 0 <= done <= flows.size and loads.size == flows.size + 1
   require every at in 0..flows.size { allows(flows[at], loads[at], loads[at + 1]) }
-  require every at in 0..flows.size { takers[at].room == room(flows[at], gap) }
   require not has_free_flow(flows, gap)
 
   spec moved = loads[done] - loads[0] - flows[..done].sum(flow => flow.change())
-  claim takers[..done].sum(taker => taker.room)
+  claim flows[..done].sum(flow => room(flow, gap))
     >= min(gap.abs(), if gap > 0 { moved } else { -moved })
 
-  if done > 0 { moves_within_room(flows, loads, gap, takers, done - 1) }
+  if done > 0 { moves_within_room(flows, loads, gap, done - 1) }
 }
 
-proof fn correction_needs_room(flows: [Flow], start: Int, end: Int, gap: Int, takers: [Taker]) {
-  require gap == end - start - flows.sum(flow => flow.change()) and takers.size == flows.size
-  require every at in 0..flows.size { takers[at].room == room(flows[at], gap) }
+proof fn correction_needs_room(flows: [Flow], start: Int, end: Int, gap: Int) {
+  require gap == end - start - flows.sum(flow => flow.change())
   claim if can_be_corrected(flows, start, end) {
-    has_free_flow(flows, gap) or takers.sum(taker => taker.room) >= gap.abs()
+    has_free_flow(flows, gap) or flows.sum(flow => room(flow, gap)) >= gap.abs()
   }
 
   if has_free_flow(flows, gap) { return }
   prove every candidate: Candidate {
     if is_correction(flows, start, end, candidate.loads) {
-      takers.sum(taker => taker.room) >= gap.abs()
+      flows.sum(flow => room(flow, gap)) >= gap.abs()
     }
   } by {
-    moves_within_room(flows, candidate.loads, gap, takers, flows.size)
+    moves_within_room(flows, candidate.loads, gap, flows.size)
   }
+}
+
+// The loads are the cheapest way to their own end, which needn't be the stretch's. They're lowest
+// at `lowest`, and if they were raised to be 0 there, neither end would be below its known load.
+spec fn shows_split(flows: [Flow], start: Int, end: Int, loads: [Int], lowest: Int) -> Bool {
+  loads.size == flows.size + 1
+    and connects(flows, start, loads[flows.size], loads)
+    and is_cheapest_connection(flows, start, loads[flows.size], loads)
+    and 0 < lowest < flows.size
+    and loads[lowest] <= min(0, loads[flows.size] - end)
+    and every load in loads { load >= loads[lowest] }
 }
 
 // Raise `loads` until its lowest is 0, and at each point take the lesser of that and `other`. The
@@ -56,9 +86,7 @@ proof fn empties_at_lowest(
   lowest: Int,
   other: [Int],
 ) {
-  require connects(flows, start, end, loads) and is_correction(flows, start, end, other)
-  require 0 <= lowest < loads.size and loads[lowest] < 0
-  require every load in loads { load >= loads[lowest] }
+  require shows_split(flows, start, end, loads, lowest) and is_correction(flows, start, end, other)
   claim can_be_corrected(flows[..lowest], start, 0) and can_be_corrected(flows[lowest..], 0, end)
 
   spec merged = range_list(0, loads.size).map(at => min(other[at], loads[at] - loads[lowest]))
@@ -68,9 +96,7 @@ proof fn empties_at_lowest(
 }
 
 proof fn halves_can_be_corrected(flows: [Flow], start: Int, end: Int, loads: [Int], lowest: Int) {
-  require connects(flows, start, end, loads)
-  require 0 <= lowest < loads.size and loads[lowest] < 0
-  require every load in loads { load >= loads[lowest] }
+  require shows_split(flows, start, end, loads, lowest)
   claim if can_be_corrected(flows, start, end) {
     can_be_corrected(flows[..lowest], start, 0) and can_be_corrected(flows[lowest..], 0, end)
   }
