@@ -246,6 +246,31 @@ test "a tie goes to the later counter, in every small trip" {
   }
 }
 
+test "believing zeros changes only the answers that would raise one" (trip: SmallTrip, seed: u64) {
+  var rng = random.new(seed), stops = small_stops(trip)
+  for edit stop in stops {
+    if rng.below(4) == 0 {
+      stop.off.count = if rng.below(3) == 0 { none } else { 0 }
+    }
+
+    if rng.below(4) == 0 {
+      stop.on.count = if rng.below(3) == 0 { none } else { 0 }
+    }
+  }
+
+  expect_cheapest(stops)
+  without = model.correction(stops, believes_zeros: false) else return
+
+  // The trip mustn't become contradictory, even if a 0 has to be raised.
+  calls = correct(stops)
+  for at, stop in stops {
+    if stop.off.count == 0 and without[at].off > 0 { return }
+    if stop.on.count == 0 and without[at].on > 0 { return }
+  }
+
+  expect calls == without
+}
+
 test "counts of real journeys are left untouched" (
   journeys: List<(Few, Few, u8)>,
   counted: Few,

@@ -19,14 +19,14 @@ fn cost_of(reading: Reading, people: Int) -> Int? {
 
 // Tries every number of people at one counter. `ways` has the best way to reach each load. That
 // invents the fewest people, then costs the least, and then changes the earlier counters least.
-fn step(ways: [Way?], reading: Reading, sign: Int) -> List<Way?> {
+fn step(ways: [Way?], reading: Reading, sign: Int, believes_zeros: Bool) -> List<Way?> {
   List.filled_by(ways.size, after => {
     var best: Way? = none
     for before, so_far in ways {
       way = so_far else continue
       people = sign * (after - before)
       cost = way.cost + (cost_of(reading, people) else continue)
-      invented = way.invented + if reading.count == 0 { people } else { 0 }
+      invented = way.invented + if believes_zeros and reading.count == 0 { people } else { 0 }
       if best is some(rival) and (rival.invented, rival.cost) < (invented, cost) { continue }
       var changes = way.changes
       if reading.count is some(count) { changes.push((people - count).abs()) }
@@ -47,11 +47,11 @@ fn all_counted(stops: [Stop]) -> Int {
 }
 
 // Returns each stop's departures and then its boardings, in one of the cheapest corrections.
-fn cheapest_counts(stops: [Stop]) -> List<Int>? {
+fn cheapest_counts(stops: [Stop], believes_zeros: Bool = true) -> List<Int>? {
   var ways: List<Way?> = [Way { invented: 0, cost: 0, changes: [], counts: [] }]
   ways.grow_by(all_counted(stops), none)
   for stop in stops {
-    ways = step(step(ways, stop.off, -1), stop.on, 1)
+    ways = step(step(ways, stop.off, -1, believes_zeros), stop.on, 1, believes_zeros)
     if stop.head_count is some(heads) {
       for load in 0..ways.size {
         if load != heads { ways[load] = none }
@@ -98,9 +98,10 @@ fn possible_loads(stops: [Stop], counts: [Int], limit: Int) -> List<List<Int>> {
   loads
 }
 
-// Returns the cheapest correction with its lowest filling, or none if there isn't any.
-pub fn correction(stops: [Stop]) -> List<Call>? {
-  counts = try cheapest_counts(stops)
+// Returns the cheapest correction with its lowest filling, or none if there isn't any. Without
+// `believes_zeros`, a 0 takes its share like any other count.
+pub fn correction(stops: [Stop], believes_zeros: Bool = true) -> List<Call>? {
+  counts = try cheapest_counts(stops, believes_zeros)
   loads = possible_loads(stops, counts, all_counted(stops)).map(possible => possible[0])
   List.filled_by(stops.size, at => {
     rise = loads[at + 1] - loads[at]
