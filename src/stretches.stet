@@ -128,7 +128,6 @@ fn share_gap(flows: [Flow], gap: Int) -> List<Int>? {
 
   others = takers_of(flows, gap, at_zeros: false)
   left_over = gap.abs() - others.sum(taker => taker.room)
-  proof rooms_add_up(flows, gap, others, takers_of(flows, gap, at_zeros: true))
   if left_over <= 0 {
     portions = try shares.split(gap.abs(), others)
     proof others_have_price(flows, gap, others, portions)

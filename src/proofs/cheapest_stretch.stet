@@ -85,17 +85,6 @@ proof fn others_have_price(flows: [Flow], gap: Int, others: [Taker], portions: [
   prove is_price(flows, gap, portions, price)
 }
 
-proof fn portions_add_up(others: [Taker], raised: [Int], portions: [Int]) {
-  require raised.size == others.size and portions.size == others.size
-  require every at, portion in portions { portion == others[at].room + raised[at] }
-  claim portions.sum() == others.sum(taker => taker.room) + raised.sum()
-
-  spec last = others.size - 1
-  if last >= 0 {
-    portions_add_up(others[..last], raised[..last], portions[..last])
-  }
-}
-
 proof fn zeros_have_price(
   flows: [Flow],
   gap: Int,
@@ -112,7 +101,6 @@ proof fn zeros_have_price(
 
   claim portions.sum() == gap.abs() and has_price(flows, gap, portions)
 
-  portions_add_up(others, raised, portions)
   spec price = Price { raises_zeros: true, cost: dearest(zeros, raised, zeros.size) }
   prove every at in 0..flows.size { others[at].room < gap.abs() }
   prove is_price(flows, gap, portions, price)
@@ -148,8 +136,6 @@ proof fn flow_pays_price(flow: Flow, gap: Int, share: Int, price: Price, rise: I
   if (flow.reading.count == 0) != price.raises_zeros { return }
   spec moved = toward(gap, other - flow.change())
   square_is_above_tangent(weight_of(flow), share, moved, price.cost)
-  prove flow_cost(flow, other) == weight_of(flow) * moved * moved
-  prove flow_cost(flow, rise) == weight_of(flow) * share * share
   prove toward(gap, price.cost) * (other - rise) == price.cost * (moved - share)
 }
 
@@ -308,7 +294,7 @@ proof fn cost_splits(flows: [Flow], loads: [Int], at: Int) {
   }
 }
 
-pub proof fn is_no_dearer(flows: [Flow], start: Int, end: Int, loads: [Int], other: Candidate) {
+proof fn is_no_dearer(flows: [Flow], start: Int, end: Int, loads: [Int], other: Candidate) {
   require is_cheapest(flows, start, end, loads) and is_correction(flows, start, end, other.loads)
   claim is_no_worse(flows, loads, other.loads)
 }
@@ -349,11 +335,12 @@ proof fn halves_are_no_dearer(
   spec upper = range_list(0, loads.size).map(at => max(other[at] - lift, loads[at]))
   uncrossing_costs_no_more(flows, loads, other, lift, lower, upper)
   connection_is_no_dearer(flows, start, loads[flows.size], loads, Candidate { loads: upper })
+
+  // `upper` is no better than the loads, which leaves `lower` no worse than `other`.
   prove is_correction(flows, start, end, lower) and lower[lowest] == 0
   cost_splits(flows, lower, lowest)
 
-  // So `lower` costs no more than `other`, and is empty at `lowest`. Each half of it is a
-  // correction.
+  // `lower` is empty at `lowest`, so its first half is a correction.
   is_no_dearer(flows[..lowest], start, 0, before, Candidate { loads: lower[..lowest + 1] })
 
   // That goes for the second half too.

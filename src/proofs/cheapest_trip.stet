@@ -53,9 +53,6 @@ proof fn calls_are_cheapest(
     calls_correct_flows(stops, start, end, flows, other.calls)
     costs_agree(stops, flows, loads, calls)
     costs_agree(stops, flows, loads_of(start, other.calls), other.calls)
-    stretches.is_no_dearer(flows, start, end, loads, stretches.Candidate {
-      loads: loads_of(start, other.calls),
-    })
   }
 }
 
@@ -124,11 +121,6 @@ proof fn cheapest_spares_zeros(stops: [Stop], calls: [Call]) {
   claim spares_zeros(stops, calls)
 
   only_zeros_invent(stops, calls)
-  prove every other: List<Call> {
-    if is_correction(stops, other) and leaves_zeros(stops, other) { invented(stops, other) == 0 }
-  } by {
-    only_zeros_invent(stops, other)
-  }
 }
 
 // If some correction changes no count then it's free, and so the cheapest changes none either.

@@ -25,17 +25,6 @@ spec fn are_takers_of(flows: [Flow], gap: Int, at_zeros: Bool, takers: [Taker]) 
   }
 }
 
-proof fn rooms_add_up(flows: [Flow], gap: Int, others: [Taker], zeros: [Taker]) {
-  require are_takers_of(flows, gap, false, others) and are_takers_of(flows, gap, true, zeros)
-  claim flows.sum(flow => room(flow, gap))
-    == others.sum(taker => taker.room) + zeros.sum(taker => taker.room)
-
-  spec last = flows.size - 1
-  if last >= 0 {
-    rooms_add_up(flows[..last], gap, others[..last], zeros[..last])
-  }
-}
-
 // Unless one flow has room for the whole gap, no correction moves the load by more than the room.
 proof fn moves_within_room(flows: [Flow], loads: [Int], gap: Int, done: Int) {
   require 0 <= done <= flows.size and loads.size == flows.size + 1
