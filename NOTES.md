@@ -1,10 +1,11 @@
 # Notes
 
 ## Open questions about the spec
-- **What if a trip can only be corrected by raising a 0?** Say that 0 board at Town, and a head count
-  finds 12 aboard as the boat leaves. Leaving the 0 alone would make the trip contradictory, which
-  rule 5 forbids, as a correction exists. So for now the zeros take the fewest people that will do,
-  and `off_change` or `on_change` shows it. Should such a trip be reported as contradictory instead?
+- **What if a trip can only be corrected by raising a 0?** Say that 0 board at Town, and a head
+  count finds 12 aboard as the boat leaves. Leaving the 0 alone would make the trip contradictory,
+  which rule 5 forbids, as a correction exists. So for now the zeros take the fewest people that
+  will do, and `off_change` or `on_change` shows it. Should such a trip be reported as contradictory
+  instead?
 
 ## Rules that must always hold
 1. As many people get off a trip as got on.
@@ -19,8 +20,8 @@
    uncertain load.
 8. With the corrected counts held, every filling's load lies in the range shown for its crossing,
    and each finite end of that range can really happen.
-9. When counters disagree, a given count of 0 takes no share of the difference. Zeros are raised only
-   if no correction could leave them all alone (rule 5), and then by the fewest people in all.
+9. When counters disagree, a given count of 0 takes no share of the difference. Zeros are raised
+   only if no correction could leave them all alone (rule 5), and then by the fewest people in all.
 10. If the correction that would be chosen without rule 9 leaves every 0 alone, it's the one chosen.
 
 ## Other rules

@@ -49,9 +49,22 @@ weight from 1 to 100, or `exact` for a counter that's never corrected, such as a
 Changing a count by n people costs n² times its weight, and the cheapest correction is chosen. So
 a counter that's twice as reliable takes about half as much.
 
+## A count of 0
+An `off` or `on` of 0 takes no share of a difference, whatever its counter's reliability. The trip's
+other counts share it, by the cheapest correction that leaves the zeros alone. If 300 board at Town,
+Quay counts nobody and 270 leave at Isle, that becomes 285 on at Town and 285 off at Isle. Each
+count stands by itself, so at a pier with 0 off and 9 on, the 9 may be corrected, even down to 0.
+
+A 0 is raised only when head counts or exact counts can't be met in any other way, as when 0 board
+at the first pier and a head count finds 12 aboard. Such a trip isn't contradictory. Its zeros take
+the fewest people that will do, shared at the least cost. An exact counter's 0 is never raised.
+
 ## When a counter was dead
-Leave its counts blank. Don't type 0, which spreads the lost people over the working counters. A
-missing count may be any whole number from 0 up, at no cost, even if its counter is `exact`. The
+**Leave its counts blank. Don't type 0, because a 0 is believed,** and the working counters would be
+corrected to fit it. If 40 board and the only other pier's dead counter says 0, the boat is reported
+as empty.
+
+A missing count may be any whole number from 0 up, at no cost, even if its counter is `exact`. The
 counts that were given are corrected first, and the blanks are then filled so as to give the lowest
 load on every crossing. `correct` prints a filled count in `off` or `on`, and leaves its change
 blank.
@@ -84,10 +97,11 @@ cover every run that gives an answer, but not one that crashes.
 - Counts that are already consistent are left untouched, and so is every exact count that was given.
   If the blanks can be filled so that a trip is consistent, no count that was given changes.
 - Every head count is matched exactly, or the trip is contradictory.
-- No other correction that keeps these rules is cheaper.
-- A trip is contradictory only if no filling and correction could keep these rules. The head count
-  or the stops that it blames really can't be met, and all of the earlier head counts can be met
-  together.
+- If any correction that keeps these rules leaves every 0 alone, so does this one, and none of those
+  is cheaper. Otherwise none adds fewer people to the zeros, or as few at a lower cost.
+- A trip is contradictory only if no filling and correction could keep these rules, even by
+  raising a 0. The head count or the stops that it blames really can't be met, and all of the
+  earlier head counts can be met together.
 - It never loops forever.
 
 **The range of a load** (src/filling.stet), with the corrected counts held:
@@ -119,8 +133,11 @@ cover every run that gives an answer, but not one that crashes.
   wording of a contradiction, the report's layout and exit codes 2 and 3 are tried by examples.
 - That a tie goes to the later counter. Whole trips, with blanks and without, are compared count for
   count with an exhaustive search (src/model.tests).
+- That believing zeros doesn't change who takes a tie on a trip whose zeros would have been left
+  alone anyway. The same search is run without the rule, and the answers are compared.
 - That a correction doesn't overflow, run out of stack or take too long. It's tried on 50,000 trips,
-  and on trips of up to 200,000 stops, with blanks and without (test/large.py).
+  and on trips of up to 200,000 stops, with blanks and without, and with hardly any boardings
+  (test/large.py).
 - The Python code: its loads and busiest crossing through the program, and its departures at the
   last pier, which are never printed, by test/older_correction.py.
 - That Python code which raises, dies or gives the wrong type ends with exit code 3, and that it

@@ -108,8 +108,8 @@ check([
     [("D", "", 1, "")] * 200_000,
 ])
 
-# Hardly anyone boards, so nearly all of the departures shrink to 0. They fall along the route in one
-# trip, and tie in the other. Splitting these only at their lowest loads would take minutes.
+# Hardly anyone boards, so nearly all of the departures shrink to 0. They fall along the route in
+# one trip, and tie in the other. Splitting these only at their lowest loads would take minutes.
 ONE_BOARDS = ("Turnstile", 0, 1, "")
 check([
     [("D", MAX_COUNT - 5 * at, 0, "") if at % 40 else ONE_BOARDS for at in range(200_000)],
