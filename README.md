@@ -88,8 +88,8 @@ The blanks may fit in several ways. `highest_load` is the most that any of them 
 The older correction is given 0 for a missing count, as the operator does.
 
 ## What's proved
-The proofs start from a trip that has been read, and stop before anything is turned into text. They
-cover every run that gives an answer, but not one that crashes.
+The proofs cover the calculations, on every run that doesn't crash. Reading the files, passing every
+trip to the calculations and printing the answers are only tested.
 
 **The correction** (src/balancing.stet):
 - Corrected boardings equal corrected departures.
@@ -97,34 +97,36 @@ cover every run that gives an answer, but not one that crashes.
 - Counts that are already consistent are left untouched, and so is every exact count that was given.
   If the blanks can be filled so that a trip is consistent, no count that was given changes.
 - Every head count is matched exactly, or the trip is contradictory.
-- If any correction that keeps these rules leaves every 0 alone, so does this one, and none of those
-  is cheaper. Otherwise none adds fewer people to the zeros, or as few at a lower cost.
-- A trip is contradictory only if no filling and correction could keep these rules, even by
-  raising a 0. The head count or the stops that it blames really can't be met, and all of the
-  earlier head counts can be met together.
-- It never loops forever.
+- Every 0 is left alone if the rules above allow it. If they don't, the fewest people possible are
+  added to the zeros.
+- Of the corrections that keep all of those rules, the cheapest is chosen.
+- A trip is contradictory only if no correction could work, even by filling blanks or raising a 0.
+- The reason given for a contradiction is real. The head count or the stops that it blames can't be
+  satisfied, and all of the earlier head counts can be met together.
+- The correction never loops forever.
 
-**The range of a load** (src/filling.stet), with the corrected counts held:
-- No filling has a load below the lowest or above the highest, on any crossing.
-- Every load in the range can really happen, including both of its ends. If it's unlimited, so can
-  any load from the lowest up that fits in 64 bits.
+**The range of a load** (src/filling.stet), taking the corrected counts as true:
+- However the blanks are filled, each crossing's load is within its range.
+- Some way of filling them gives each load in the range, including both ends. For an unlimited
+  range, that's proved for loads that fit in 64 bits.
 - Where a pier lacks both counts, at least one is filled with 0.
 
 **The comparison of a trip** (src/comparison.stet, src/older.stet):
-- The new version's loads are the correction's lowest. Its busiest crossing is the first that has
-  the greatest of those, and if any of them is above capacity, its status is over capacity.
-- Its highest loads are the tops of those ranges. The status at its highest follows from the
-  greatest of them, and is over capacity if any is unlimited.
+- The new version uses each crossing's lowest load. Its busiest crossing is the first with the
+  greatest of those, and if that load is above capacity, the trip is over capacity.
+- Its highest loads are the tops of the ranges. The status at its highest loads goes by the greatest
+  of them, and is over capacity if any is unlimited.
 - The Python code is asked just once, and is given the trip's counts as they were read, with 0 for a
-  missing one. The old version's loads and busiest crossing are the ones that it returns.
+  missing one. The old version's loads and busiest crossing are the ones that it returns. That it
+  works them out correctly is only tested.
 - Each version's passenger distance is the sum of its loads times their distances. Its status
   follows from the load on its busiest crossing, the capacity and the threshold.
 
 **The summary** (src/summary.stet, src/report.stet):
 - The totals cover every trip that isn't contradictory, and no other.
-- The list of crowding changes names every trip whose status changes, and no other. The list of
-  contradictory trips names just those.
-- The list of uncertain loads names every trip that has one, and no other.
+- The lists of crowding changes, uncertain loads and contradictory trips each name every such trip,
+  and no other. Crowding changes go by the lowest loads and leave out contradictory trips, so check
+  the other two lists as well for boats that may have been overloaded.
 
 ## What's only tested
 - That the files and `--crowded-at` are read correctly, and that every trip and number then reaches
@@ -133,7 +135,7 @@ cover every run that gives an answer, but not one that crashes.
   wording of a contradiction, the report's layout and exit codes 2 and 3 are tried by examples.
 - That a tie goes to the later counter. Whole trips, with blanks and without, are compared count for
   count with an exhaustive search (src/model.tests).
-- That believing zeros doesn't change who takes a tie on a trip whose zeros would have been left
+- That the rule for zeros doesn't change the answer for a trip whose zeros would have been left
   alone anyway. The same search is run without the rule, and the answers are compared.
 - That a correction doesn't overflow, run out of stack or take too long. It's tried on 50,000 trips,
   and on trips of up to 200,000 stops, with blanks and without, and with hardly any boardings
