@@ -128,6 +128,49 @@ test "a quote that's never closed can't hide the trips after it" {
   ) fails csv.ParseError { line: 4, kind: :unclosed_quote }
 }
 
+const whole_notes: List<Text> = ["", "rain", `"rain"`, ` "a, b" `, `"swell 6"""`, `""`]
+const stray_quotes: List<Text> = [`"`, `"late`, ` "late, wet`, `"""`, `swell 6"`]
+
+// Puts a note in each line, all in one column. The first is that column's heading.
+fn with_notes(edit rng: random.Rng, lines: [Str]) -> List<Text> {
+  column = rng.below(lines[0].count(",") + 2)
+  lines.map(line => {
+    notes = if rng.below(5) == 0 { stray_quotes } else { whole_notes }
+    var cells = line.split(',').map(cell => "{cell}")
+    cells.insert(column, notes[rng.below(notes.size)])
+    cells.join(",")
+  })
+}
+
+fn first_odd_quote(lines: [Text]) -> Size? {
+  1 + try lines.find_where(line => line.count("\"") % 2 == 1)
+}
+
+const two_trips = "t,9,A,0,1,1,1.5\nt,9,B,1,0,,\nu,9,B,0,1,,2\nu,9,A,0,1,,2\nu,9,A,2,0,,\n"
+
+test "whatever the notes, each line is one stop, or the first stray quote is named" (seed: u64) {
+  var rng = random.new(seed)
+  lines = with_notes(edit rng, "{header}{two_trips}".lines())
+  counts = lines.join(["\n", "\r\n"][rng.below(2)])
+  if first_odd_quote(lines) is some(stray) {
+    expect read_trips(counts, piers()) fails csv.ParseError { line, .. } and line == stray
+  } else {
+    expect read_trips(counts, piers()) == read(two_trips)
+  }
+}
+
+test "whatever the notes, each line is one pier, or the first stray quote is named" (seed: u64) {
+  var rng = random.new(seed)
+  plain = "{counters_header}A,1,2\nB,3,4\nC,5,6"
+  lines = with_notes(edit rng, plain.lines())
+  counters = lines.join(["\n", "\r\n"][rng.below(2)])
+  if first_odd_quote(lines) is some(stray) {
+    expect read_counters(counters) fails csv.ParseError { line, .. } and line == stray
+  } else {
+    expect read_counters(counters) == read_counters(plain)
+  }
+}
+
 test "rows that don't make a trip are refused" {
   whole = "t,9,A,0,1,,1\nt,9,B,1,0,,\n"
   expect read(whole + whole) fails Invalid { line: 4, problem: :repeated_trip }
