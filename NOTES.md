@@ -23,6 +23,8 @@
 9. When counters disagree, a given count of 0 takes no share of the difference. Zeros are raised
    only if no correction could leave them all alone (rule 5), and then by the fewest people in all.
 10. If the correction that would be chosen without rule 9 leaves every 0 alone, it's the one chosen.
+11. Every line of counts after the header, unless it's blank, is read as exactly one stop, or the
+    input is refused.
 
 ## Other rules
 - Every head count is trusted, and is matched however large the correction. Leave a doubtful one out
@@ -54,7 +56,7 @@
   loads, and doesn't stop other trips from being corrected.
 - One bad row refuses the whole input, and nothing is printed but the reason.
 - Files are UTF-8, with commas. Every column is required, just once and in any order, and others are
-  ignored. A cell that begins with a quote runs to its closing quote, even on a later line.
+  ignored. Lines end in LF or CR LF, so a CR by itself inside quotes is part of its cell.
 - Plain spaces and tabs around a cell are dropped, inside or outside its quotes. Names are otherwise
   compared exactly, so case or a no-break space makes a different name.
 - No final line break is required. So a file that's cut off between trips, or just before a row's

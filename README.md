@@ -49,6 +49,10 @@ weight from 1 to 100, or `exact` for a counter that's never corrected, such as a
 Changing a count by n people costs n² times its weight, and the cheapest correction is chosen. So
 a counter that's twice as reliable takes about half as much.
 
+In both files:
+- **Each row is one line.** A quoted cell has to close on the line where it opens, even in the
+  header or an ignored column. So a lone `"` is refused, and notes and names can't span lines.
+
 ## A count of 0
 An `off` or `on` of 0 takes no share of a difference, whatever its counter's reliability. The trip's
 other counts share it, by the cheapest correction that leaves the zeros alone. If 300 board at Town,

@@ -74,9 +74,11 @@ fn read_rows<T: csv.Csv + Owned>(text: Str) -> List<(Size, T)> {
       :need_input => if not had_header and not reader.names.is_empty() { check_header<T>(reader) }
       :invalid(kind) => fail csv.ParseError { line: reader.error_line(), kind }
     }
+
+    // Each line is a whole row, or a stray quote would take the next rows into its cell.
+    if reader.end() is :invalid(kind) { fail csv.ParseError { line: reader.error_line(), kind } }
   }
 
-  if reader.end() is :invalid(kind) { fail csv.ParseError { line: reader.error_line(), kind } }
   if reader.names.is_empty() { check_header<T>(reader) }
   rows
 }

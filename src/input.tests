@@ -74,7 +74,7 @@ const paddings: List<Text> = ["", "", " ", "\t "]
 const clutter: List<Text> = ["", "note", "a, \"b\""]
 
 fn random_cell(edit rng: random.Rng, value: Str) -> Text {
-  is_quoted = value.find_in(ascii_set(",\"\n")) is not none or rng.below(3) == 0
+  is_quoted = value.find_in(ascii_set(",\"\r")) is not none or rng.below(3) == 0
   cell: Text = if is_quoted { "\"" + value.replace("\"", "\"\"") + "\"" } else { value }
   "{paddings[rng.below(paddings.size)]}{cell}{paddings[rng.below(paddings.size)]}"
 }
@@ -99,7 +99,7 @@ fn random_layout(edit rng: random.Rng, rows: [List<Text>]) -> Text {
 
 test "a file's layout doesn't change what's read from it" (seed: u64) {
   var rng = random.new(seed)
-  name = "the \"late\" one,\r\nSunday"
+  name = "the \"late\" one,\rSunday"
   counters = random_layout(edit rng, csv.rows("{counters_header}A,1,exact\nB,100,7", ','))
   var rows = csv.rows("{header}t,90,A,1,20,19,2.125\nt,90,B,18,3,,", ',')
   (rows[1][0], rows[2][0]) = (name, name)
@@ -117,9 +117,9 @@ test "in any layout, a needed column that's repeated or missing is refused" (see
   expect read_trips(repeated, piers()) fails csv.ParseError { line: 1, kind: :duplicate_column }
 }
 
-test "a line break in a heading is part of its name" {
+test "a heading can't span lines" {
   wrapped = header.replace("head_count", "\"head_count\n\"")
-  expect read_trips(wrapped, piers()) fails MissingColumn { name: "head_count" }
+  expect read_trips(wrapped, piers()) fails csv.ParseError { line: 1, kind: :unclosed_quote }
 }
 
 test "a quote that's never closed can't hide the trips after it" {

@@ -81,8 +81,8 @@ test "contradictory trips are explained and left out, and the rest are corrected
 }
 
 test "a name can't add lines or colors to a warning" with scenarios {
-  name = "\"a\n\u{1b}[31m\""
-  stderr = "ferry: trip a\\x0a\\x1b[31m is contradictory: a head count leaves 1 aboard after the last pier\n"
+  name = "\"a\r\u{1b}[31m\""
+  stderr = "ferry: trip a\\x0d\\x1b[31m is contradictory: a head count leaves 1 aboard after the last pier\n"
   with_counts("{name},9,A,0,5,,1\n{name},9,B,4,0,1,", () => {
     expect run_command("correct counts counters").stderr == stderr
   })
