@@ -50,11 +50,25 @@ pub fn corrected_rows(counted: [Trip]) -> Text {
   text
 }
 
-pub fn warnings(counted: [Trip]) -> Text {
-  counted
-    .filter(trip => model.correction(trip.stops) is none)
-    .map(trip => "ferry: trip {trip.name} is contradictory: {reason(trip)}\n")
-    .join("")
+pub fn is_contradictory(trip: Trip) -> Bool { model.correction(trip.stops) is none }
+
+// Returns the trip's line on standard error, if the changes that `correct` prints are large.
+pub fn large_correction(trip: Trip) -> Text {
+  var total = 0
+  for printed in corrected_rows([trip]).lines() {
+    changes = printed.split(',').list()[8..10].filter_map(change => change.to_int())
+    total += changes.sum(change => change.abs())
+  }
+
+  if F64(total) <= F64(trip.capacity) / 4.0 { return "" }
+  "ferry: trip {trip.name} needed a large correction: {total} in all,"
+    + " with a capacity of {trip.capacity}\n"
+}
+
+// Returns the trip's line on `correct`'s standard error, if it has one.
+pub fn warning(trip: Trip) -> Text {
+  if not is_contradictory(trip) { return large_correction(trip) }
+  "ferry: trip {trip.name} is contradictory: {reason(trip)}\n"
 }
 
 data View { loads: List<Int>, peak: Int, busiest: Int, status: Text, meters: Int }

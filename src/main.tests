@@ -208,7 +208,8 @@ table Pier | label: Str | off: Reliability | on: Reliability {
 
 const distances: List<Kilometers> = [0, 0.125, 1, 2.5]
 
-// The numbers are small, so that ties, empty boats and head counts of 0 are common.
+// The numbers are small, so that ties, empty boats and head counts of 0 are common. Most boats are
+// small enough to be crowded, and some are big enough that a correction isn't large.
 fn random_trip(edit rng: random.Rng, take name: Text) -> Trip {
   var stops = List<Stop>()
   has_blanks = rng.below(2) == 0
@@ -228,7 +229,7 @@ fn random_trip(edit rng: random.Rng, take name: Text) -> Trip {
   }
 
   lengths = List.filled_by(stops.size - 1, _ => distances[rng.below(distances.size)])
-  Trip { name, capacity: 1 + rng.below(8), stops, distances: lengths }
+  Trip { name, capacity: 1 + rng.below([8, 8, 40][rng.below(3)]), stops, distances: lengths }
 }
 
 test "both commands print what a plain model does" (seed: u64) with scenarios {
@@ -236,13 +237,14 @@ test "both commands print what a plain model does" (seed: u64) with scenarios {
   counted = List.filled_by(1 + rng.below(10), at => random_trip(edit rng, "T{at}"))
   crowded_at = 1 + rng.below(100)
   stdout = "{corrected_header}\n{expected.corrected_rows(counted)}"
-  stderr = expected.warnings(counted)
-  exit_code: u8 = if stderr.is_empty() { 0 } else { 1 }
+  stderr = counted.map(expected.warning).join("")
+  exit_code: u8 = if counted.any(expected.is_contradictory) { 1 } else { 0 }
   with_counts(expected.counted_rows(counted), () => {
     expect run_command("correct counts counters") == CommandResult { exit_code, stdout, stderr }
 
     compared = run_command("compare counts counters --crowded-at {crowded_at}")
-    expect compared.exit_code == exit_code and compared.stderr == ""
+    expect compared.exit_code == exit_code
+    expect compared.stderr == counted.map(expected.large_correction).join("")
     expect compared.stdout.lines().map(line => line.words().list().join(" "))
       == expected.report(counted, crowded_at)
   })
