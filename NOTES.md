@@ -25,6 +25,7 @@
 10. If the correction that would be chosen without rule 9 leaves every 0 alone, it's the one chosen.
 11. Every line of counts after the header, unless it's blank, is read as exactly one stop, or the
     input is refused.
+12. Every trip with a large correction is warned of once, and no other.
 
 ## Other rules
 - Every head count is trusted, and is matched however large the correction. Leave a doubtful one out
@@ -54,6 +55,8 @@
   before it that also conflict aren't mentioned.
 - A contradictory trip is left out of both versions' totals, the crowding changes and the uncertain
   loads, and doesn't stop other trips from being corrected.
+- `correct`'s warnings of large corrections and of contradictory trips are mixed, in the trips' order.
+  If the Python code fails, `compare` prints only that reason, with no warnings.
 - One bad row refuses the whole input, and nothing is printed but the reason.
 - Files are UTF-8, with commas. Every column is required, just once and in any order, and others are
   ignored. Lines end in LF or CR LF, so a CR by itself inside quotes is part of its cell.

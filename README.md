@@ -53,6 +53,17 @@ In both files:
 - **Each row is one line.** A quoted cell has to close on the line where it opens, even in the
   header or an ignored column. So a lone `"` is refused, and notes and names can't span lines.
 
+## A large correction
+Both commands warn on standard error of each trip that needed a large correction, in the trips'
+order. Check its counts, since a dead counter's 0 or a mistyped head count can empty a full boat.
+
+    ferry: trip 0715 needed a large correction: 40 in all, with a capacity of 120
+
+A correction's size is the sum of the trip's `off_change` and `on_change` values, ignoring their
+signs. Filled blanks add nothing. It's large if that's more than a quarter of the capacity, so on a
+boat for 100, 26 warns and 25 doesn't. The warning changes neither the answers nor the exit code,
+and a contradictory trip never gets one.
+
 ## A count of 0
 An `off` or `on` of 0 takes no share of a difference, whatever its counter's reliability. The trip's
 other counts share it, by the cheapest correction that leaves the zeros alone. If 300 board at Town,
@@ -66,7 +77,7 @@ the fewest people that will do, shared at the least cost. An exact counter's 0 i
 ## When a counter was dead
 **Leave its counts blank. Don't type 0, because a 0 is believed,** and the working counters would be
 corrected to fit it. If 40 board and the only other pier's dead counter says 0, the boat is reported
-as empty.
+as empty, with a warning only if that correction is large.
 
 A missing count may be any whole number from 0 up, at no cost, even if its counter is `exact`. The
 counts that were given are corrected first, and the blanks are then filled so as to give the lowest

@@ -249,3 +249,20 @@ pub fn correct(stops: [Stop]) -> List<Call> {
   proof cheapest_spares_zeros(stops, lowest)
   lowest
 }
+
+// A count that was missing has no change.
+fn size_of_change(reading: Reading, people: Int) -> Int {
+  if reading.count is some(counted) { (people - counted).abs() } else { 0 }
+}
+
+// Adds up the changes to the counts that were given, ignoring their signs.
+pub fn correction_size(stops: [Stop], calls: [Call]) -> Int {
+  proved require is_correction(stops, calls)
+
+  var total = 0
+  for at, stop in stops {
+    total += size_of_change(stop.off, calls[at].off) + size_of_change(stop.on, calls[at].on)
+  }
+
+  total
+}

@@ -20,7 +20,7 @@ pub data Version { loads: List<Int>, busiest: Size, passenger_meters: i128, crow
 // those, and the status at that load. A load is none if it's unlimited.
 pub data Highest { loads: List<Int?>, peak: Int?, crowding: Crowding }
 
-pub type Outcome = corrected(Version, Highest) | contradictory(Contradiction)
+pub type Outcome = corrected(Version, Highest, correction_size: Int) | contradictory(Contradiction)
 pub data Comparison { trip: Trip, before: Version, after: Outcome }
 
 pub fn Version.peak(self) -> Int { @loads[@busiest] }
@@ -106,7 +106,8 @@ fn newer_outcome(trip: Trip, crowded_at: Percent) -> Outcome {
   loads = calls[..trip.distances.size].map(call => call.load)
   busiest = loads.find_max_by(load => load) else panic("a trip has a crossing")
   most = balancing.highest_loads(trip.stops, calls)[..trip.distances.size]
-  :corrected(version(trip, loads, busiest, crowded_at), highest(trip, most, crowded_at))
+  size = balancing.correction_size(trip.stops, calls)
+  :corrected(version(trip, loads, busiest, crowded_at), highest(trip, most, crowded_at), size)
 }
 
 pub fn compare(take trip: Trip, crowded_at: Percent) -> Comparison {
@@ -126,14 +127,14 @@ pub fn compare(take trip: Trip, crowded_at: Percent) -> Comparison {
 
   // The new version has the correction's loads, unless the trip has no correction.
   claim if succeeds {
-    (result.after is :corrected(_, _)) == balancing.can_be_corrected(result.trip.stops)
+    (result.after is :corrected(_, _, _)) == balancing.can_be_corrected(result.trip.stops)
   }
 
-  claim if succeeds and result.after is :corrected(newer, _) {
+  claim if succeeds and result.after is :corrected(newer, _, _) {
     every at, load in newer.loads { load == balancing.correct(result.trip.stops)[at].load }
   }
 
-  claim if succeeds and result.after is :corrected(_, most) {
+  claim if succeeds and result.after is :corrected(_, most, _) {
     every at, load in most.loads {
       balancing.is_highest(result.trip.stops, balancing.correct(result.trip.stops), at, load)
     }
@@ -141,12 +142,12 @@ pub fn compare(take trip: Trip, crowded_at: Percent) -> Comparison {
 
   // Both versions are judged at the threshold that was given.
   claim if succeeds { describes(result.before, result.trip, crowded_at) }
-  claim if succeeds and result.after is :corrected(newer, most) {
+  claim if succeeds and result.after is :corrected(newer, most, _) {
     describes(newer, result.trip, crowded_at) and describes_highest(most, result.trip, crowded_at)
   }
 
   // No crossing is busier than the busiest, and no overloaded crossing goes unreported.
-  claim if succeeds and result.after is :corrected(newer, _) {
+  claim if succeeds and result.after is :corrected(newer, _, _) {
     newer.peak() == newer.loads[newer.busiest] and every at, load in newer.loads {
       0 <= load <= newer.peak()
         and (at >= newer.busiest or load < newer.peak())
@@ -163,10 +164,10 @@ pub fn compare(take trip: Trip, crowded_at: Percent) -> Comparison {
 // Returns the newer version if its crowding differs. A contradictory trip has none to compare.
 pub fn Comparison.crowding_change(self) -> read Version? {
   claim (result is not none)
-    == (@after is :corrected(newer, _) and newer.crowding != @before.crowding)
-  claim if result is some(changed) { @after is :corrected(newer, _) and changed == newer }
+    == (@after is :corrected(newer, _, _) and newer.crowding != @before.crowding)
+  claim if result is some(changed) { @after is :corrected(newer, _, _) and changed == newer }
 
-  :corrected(after, _) = @after else return none
+  :corrected(after, _, _) = @after else return none
   if after.crowding == @before.crowding { none } else { after }
 }
 

@@ -18,7 +18,7 @@ test "the two versions can differ in everything" {
   expect compared.before
     == Version { loads: [70, 85], busiest: 1, passenger_meters: 282_500, crowding: :crowded }
   expect compared.after
-    == :corrected(after, Highest { loads: [70, 55], peak: 70, crowding: :comfortable })
+    == :corrected(after, Highest { loads: [70, 55], peak: 70, crowding: :comfortable }, 45)
   expect compared.crowding_change() is some(changed) and changed == after
   expect compare(trip, 70).crowding_change() is none
 }
@@ -35,20 +35,20 @@ test "the threshold moves each version's status" {
 
   compared = compare(trip, crowded_at)
   expect compared.before.crowding == before
-  expect compared.after is :corrected(newer, _) and newer.crowding == after
+  expect compared.after is :corrected(newer, _, _) and newer.crowding == after
 }
 
 test "both versions break a tie for the busiest crossing in the same way" {
   compared = compare(trip_of([(0, 5), (0, 4), (3, 3), (9, 0)]), 80)
   expect compared.before.busiest == 1
-  expect compared.after is :corrected(newer, _) and newer == compared.before
+  expect compared.after is :corrected(newer, _, _) and newer == compared.before
 }
 
 test "the highest loads have their own peak and status" {
   // The lowest loads are 30, 40 and 50, so the busiest crossing isn't the one that may be fullest.
   trip = trip_of([(0, 30), (0, none), (40, none), (50, 0)])
   (crowded_at, status): (Percent, Crowding) = each((90, :crowded), (91, :comfortable))
-  expect compare(trip, crowded_at).after is :corrected(newer, most)
+  expect compare(trip, crowded_at).after is :corrected(newer, most, _)
     and newer.busiest == 2
     and most == Highest { loads: [30, 90, 50], peak: 90, crowding: status }
 }

@@ -1,4 +1,4 @@
-// Writes the corrected counts, or the reason that a trip has none.
+// Writes the corrected counts, and warns of trips that have none or needed a large correction.
 import csv
 import ./balancing { Call, Contradiction }
 import ./trips { Reading, Trip }
@@ -9,8 +9,8 @@ const columns: List<Text> = [
   "on_change", "highest_load",
 ]
 
-// The CSV of the trips that were corrected, and a sentence about each of the others.
-pub data Output { csv: Text, contradictions: List<Text> }
+// The CSV of the trips that were corrected, and the warnings in the trips' order.
+pub data Output { csv: Text, warnings: List<Text>, has_contradiction: Bool }
 
 // A count that was filled in has no change.
 fn change_cell(reading: Reading, people: Int) -> Text {
@@ -40,18 +40,28 @@ fn write_trip(edit writer: csv.Writer, trip: Trip, calls: [Call]) {
 }
 
 pub fn write(counted: [Trip]) -> Output {
-  var writer = csv.Writer.for_programs(',', line_ending: :lf), contradictions = List<Text>()
+  var writer = csv.Writer.for_programs(',', line_ending: :lf), warnings = List<Text>()
+  var has_contradiction = false
   writer.write_row(columns)
   for trip in counted {
     calls = balancing.correct(trip.stops) catch contradiction {
-      contradictions.push("trip {trip.name} is contradictory: {explain(contradiction, trip)}")
+      warnings.push("trip {trip.name} is contradictory: {explain(contradiction, trip)}")
+      has_contradiction = true
       continue
     }
 
     write_trip(edit writer, trip, calls)
+    size = balancing.correction_size(trip.stops, calls)
+    if warning_if_large(trip, size) is some(warning) { warnings.push(warning) }
   }
 
-  Output { csv: writer.take_text(), contradictions }
+  Output { csv: writer.take_text(), warnings, has_contradiction }
+}
+
+// A correction is large if its size is more than a quarter of the capacity.
+pub fn warning_if_large(trip: Trip, size: Int) -> Text? {
+  if size <= trip.capacity / 4 { return none }
+  "trip {trip.name} needed a large correction: {size} in all, with a capacity of {trip.capacity}"
 }
 
 // Describes the load at one end of a stretch, which is a head count unless the trip ends there.

@@ -56,9 +56,9 @@ fn warn(message: Str) { Log.line("ferry: {system.unquoted_line(message)}") }
 
 fn correct(counted: [Trip]) -> u8 {
   output = corrections.write(counted)
-  for contradiction in output.contradictions { warn(contradiction) }
+  for warning in output.warnings { warn(warning) }
   print(output.csv)
-  if output.contradictions.is_empty() { 0 } else { exit_contradictory }
+  if output.has_contradiction { exit_contradictory } else { 0 }
 }
 
 fn compare(counted: [Trip], crowded_at: Percent) -> u8 {
@@ -70,6 +70,11 @@ fn compare(counted: [Trip], crowded_at: Percent) -> u8 {
     }
 
     comparisons.push(compared)
+  }
+
+  for compared in comparisons {
+    :corrected(_, _, size) = compared.after else continue
+    if corrections.warning_if_large(compared.trip, size) is some(warning) { warn(warning) }
   }
 
   print(report.write(comparisons, crowded_at))

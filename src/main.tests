@@ -120,9 +120,10 @@ const example_report: [u8] = embed "../example/comparison.txt"
 
 test "compare prints the example's report" with scenarios {
   files: List<(Str, [u8])> = [("counts", example_counts), ("counters", example_counters)]
+  stderr = "ferry: trip 0715 needed a large correction: 40 in all, with a capacity of 120\n"
   scenarios.run(main, autostart: false, files: files, () => {
     expect run_command("compare counts counters")
-      == CommandResult { exit_code: 1, stdout: example_report.utf8_lossy() }
+      == CommandResult { exit_code: 1, stdout: example_report.utf8_lossy(), stderr }
   })
 }
 

@@ -40,7 +40,7 @@ fn crossings_table(compared: Comparison) -> Text {
       old_load.with_commas(),
     ]
     match compared.after {
-      :corrected(after, highest) => row.append([
+      :corrected(after, highest, _) => row.append([
         load_range(after.loads[at], highest.loads[at]),
         signed_change(old_load, after.loads[at]),
       ])
@@ -62,7 +62,7 @@ fn findings(trip: Trip, version: Version) -> Text {
 fn trip_section(compared: Comparison) -> Text {
   trip = compared.trip
   newer = match compared.after {
-    :corrected(after, _) => findings(trip, after)
+    :corrected(after, _, _) => findings(trip, after)
     :contradictory(reason) => "contradictory, as {corrections.explain(reason, trip)}"
   }
 
@@ -105,7 +105,9 @@ fn crowding_change_rows(comparisons: [Comparison]) -> List<List<Text>> {
   // does.
   claim result.map(row => row.first())
     == comparisons
-      .filter(each => each.after is :corrected(newer, _) and newer.crowding != each.before.crowding)
+      .filter(
+        each => each.after is :corrected(newer, _, _) and newer.crowding != each.before.crowding
+      )
       .map(each => some(each.trip.name))
 
   var rows = List<List<Text>>()
@@ -121,12 +123,12 @@ fn crowding_change_rows(comparisons: [Comparison]) -> List<List<Text>> {
 fn uncertain_rows(comparisons: [Comparison]) -> List<List<Text>> {
   claim result.map(row => row.first())
     == comparisons
-      .filter(each => each.after is :corrected(newer, most) and newer.is_uncertain(most))
+      .filter(each => each.after is :corrected(newer, most, _) and newer.is_uncertain(most))
       .map(each => some(each.trip.name))
 
   var rows = List<List<Text>>()
   for compared in comparisons {
-    :corrected(after, highest) = compared.after else continue
+    :corrected(after, highest, _) = compared.after else continue
     if not after.is_uncertain(highest) { continue }
     trip = compared.trip
     rows.push([trip.name, crowding_of(after, trip), "to", worst_crowding(highest, trip)])

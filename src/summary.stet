@@ -11,26 +11,26 @@ pub data Totals {
 }
 
 pub fn totals(comparisons: [Comparison]) -> Totals {
-  claim result.balanced == comparisons.count(each => each.after is :corrected(_, _))
+  claim result.balanced == comparisons.count(each => each.after is :corrected(_, _, _))
   claim result.old_meters == comparisons.sum(each => {
-    if each.after is :corrected(_, _) { each.before.passenger_meters } else { 0 }
+    if each.after is :corrected(_, _, _) { each.before.passenger_meters } else { 0 }
   })
 
   claim result.new_meters == comparisons.sum(each => {
-    if each.after is :corrected(newer, _) { newer.passenger_meters } else { 0 }
+    if each.after is :corrected(newer, _, _) { newer.passenger_meters } else { 0 }
   })
 
   claim result.busiest_moves == comparisons.count(each => {
-    each.after is :corrected(newer, _) and newer.busiest != each.before.busiest
+    each.after is :corrected(newer, _, _) and newer.busiest != each.before.busiest
   })
 
   claim result.negative_old_load == comparisons.count(each => {
-    each.after is :corrected(_, _) and not each.before.loads.all(load => load >= 0)
+    each.after is :corrected(_, _, _) and not each.before.loads.all(load => load >= 0)
   })
 
   var sums = Totals {}
   for compared in comparisons {
-    :corrected(after, _) = compared.after else continue
+    :corrected(after, _, _) = compared.after else continue
     sums.balanced += 1
     sums.old_meters += compared.before.passenger_meters
     sums.new_meters += after.passenger_meters
