@@ -120,6 +120,12 @@ trip to the calculations and printing the answers are only tested.
   satisfied, and all of the earlier head counts can be met together.
 - The correction never loops forever.
 
+**The size of a correction** (src/balancing.stet, src/corrections.stet):
+- It's 0 just when no count that was given has changed.
+- On a trip with no blanks, no load is further than that size from what the counts add up to.
+- A size counts as large just when it's more than a quarter of the capacity. That the size is
+  exactly the sum of the changes, and that each warning is printed once, are only tested.
+
 **The range of a load** (src/filling.stet), taking the corrected counts as true:
 - However the blanks are filled, each crossing's load is within its range.
 - Some way of filling them gives each load in the range, including both ends. For an unlimited

@@ -250,6 +250,10 @@ pub fn correct(stops: [Stop]) -> List<Call> {
   lowest
 }
 
+spec fn has_no_blanks(stops: [Stop]) -> Bool {
+  every stop in stops { stop.off.count is not none and stop.on.count is not none }
+}
+
 // A count that was missing has no change.
 fn size_of_change(reading: Reading, people: Int) -> Int {
   if reading.count is some(counted) { (people - counted).abs() } else { 0 }
@@ -258,6 +262,12 @@ fn size_of_change(reading: Reading, people: Int) -> Int {
 // Adds up the changes to the counts that were given, ignoring their signs.
 pub fn correction_size(stops: [Stop], calls: [Call]) -> Int {
   proved require is_correction(stops, calls)
+  claim (result == 0) == is_untouched(stops, calls)
+
+  // A boat can't be emptied or filled by a small correction.
+  claim if has_no_blanks(stops) {
+    every at, call in calls { (call.load - net_boardings(stops[..at + 1])).abs() <= result }
+  }
 
   var total = 0
   for at, stop in stops {

@@ -140,6 +140,10 @@ pub fn compare(take trip: Trip, crowded_at: Percent) -> Comparison {
     }
   }
 
+  claim if succeeds and result.after is :corrected(_, _, size) {
+    size == balancing.correction_size(result.trip.stops, balancing.correct(result.trip.stops))
+  }
+
   // Both versions are judged at the threshold that was given.
   claim if succeeds { describes(result.before, result.trip, crowded_at) }
   claim if succeeds and result.after is :corrected(newer, most, _) {

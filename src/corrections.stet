@@ -60,6 +60,8 @@ pub fn write(counted: [Trip]) -> Output {
 
 // A correction is large if its size is more than a quarter of the capacity.
 pub fn warning_if_large(trip: Trip, size: Int) -> Text? {
+  claim (result is not none) == (4 * size > trip.capacity)
+
   if size <= trip.capacity / 4 { return none }
   "trip {trip.name} needed a large correction: {size} in all, with a capacity of {trip.capacity}"
 }
