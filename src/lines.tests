@@ -1,10 +1,11 @@
 // Whole runs of the program on files whose lines could be lost or misread.
 import server/scenarios { CommandResult }
-import ./runs { counters_header, equal_counters, header, run_on_files }
+import ./runs { corrected_header, counters_header, equal_counters, header, run_on_files }
+
+const counters: Text = "{counters_header}\n{equal_counters}"
 
 // Runs each command in turn, on rows that have a column of notes.
 fn run_with_notes(rows: Str) -> CommandResult {
-  counters = "{counters_header}\n{equal_counters}"
   run_on_files(each("correct", "compare"), "{header},note\n{rows}\n", counters)
 }
 
@@ -35,7 +36,40 @@ test "quotes in two notes can't hide a stop" with scenarios {
 
 test "nor can they hide a pier's counters" with scenarios {
   counts = "{header}\n0700,100,Town,0,40,,2\n0700,100,Isle,40,0,,\n"
-  counters = "{counters_header},note\nTown,1,1,\"new\nQuay,1,1,gate 36\"\nIsle,1,1,\n"
-  expect run_on_files(each("correct", "compare"), counts, counters)
+  noted = "{counters_header},note\nTown,1,1,\"new\nQuay,1,1,gate 36\"\nIsle,1,1,\n"
+  expect run_on_files(each("correct", "compare"), counts, noted)
     == refusal("counters: a quote isn't closed, on line 2")
+}
+
+test "a row that's in twice doesn't become another stop" with scenarios {
+  rows = """
+    0700,100,Town,0,120,,2,
+    0700,100,Quay,100,10,,2,
+
+    0700,100,Quay,100,10,,2.0,sent again
+    0700,100,Isle,30,0,,,
+    """
+
+  expect run_with_notes(rows) == refusal("counts: line 5: this row is the same as the one before")
+}
+
+test "a cruise may call at one pier again and again, and quotes may be in a note" with scenarios {
+  rows = [
+    `0700,100,Town,0,30,,2,"cruise, three laps"`,
+    `0700,100,Town,10,10,,2,"swell 6"""`,
+    "0700,100,Town,10,11,,2,",
+    "0700,100,Town,31,0,,,",
+  ]
+
+  stdout = """
+    {corrected_header}
+    0700,100,Town,0,30,,2,30,0,0,30
+    0700,100,Town,10,10,,2,30,0,0,30
+    0700,100,Town,10,11,,2,31,0,0,31
+    0700,100,Town,31,0,,,0,0,0,0
+
+    """
+
+  counts = "{header},note\n{rows.join("\n")}\n"
+  expect run_on_files("correct", counts, counters) == CommandResult { stdout }
 }
