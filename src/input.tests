@@ -171,6 +171,37 @@ test "whatever the notes, each line is one pier, or the first stray quote is nam
   }
 }
 
+// The two values that a stop's cells may have, from `pier` on. Each has two spellings.
+const spellings: List<List<List<Text>>> = [
+  [["A", " A"], ["B", `"B"`]],
+  [["", " "], ["0", "0.0"]],
+  [["", `""`], ["0", "00"]],
+  [["", "\t"], ["0", " 0 "]],
+  [["2", "2.0"], ["2.001", `"2.001"`]],
+]
+
+test "a row is another stop only if a value differs from the row before" (seed: u64) {
+  var rng = random.new(seed), counts = "note,{header}", first_repeat: Int? = none
+  var values = spellings.map(_ => rng.below(2))
+  for at in 0..4 {
+    is_repeat = at > 0 and rng.below(5) == 0
+    changed = rng.below(values.size)
+    if not is_repeat { values[changed] = 1 - values[changed] }
+
+    cells = List.filled_by(values.size, column => spellings[column][values[column]][rng.below(2)])
+    counts.add(["", "\n"][rng.below(2)])
+    counts.add("{whole_notes[rng.below(whole_notes.size)]},t,9,{cells.join(",")}\n")
+    if is_repeat and first_repeat is none { first_repeat = counts.count("\n") }
+  }
+
+  counts.add(",t,9,A,0,0,,")
+  if first_repeat is some(repeat) {
+    expect read_trips(counts, piers()) fails Invalid { line, .. } and line == repeat
+  } else {
+    expect read_trips(counts, piers()).map(trip => trip.stops.size) == [5]
+  }
+}
+
 test "rows that don't make a trip are refused" {
   whole = "t,9,A,0,1,,1\nt,9,B,1,0,,\n"
   expect read(whole + whole) fails Invalid { line: 4, problem: :repeated_trip }
