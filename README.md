@@ -44,6 +44,10 @@ input or a missing main.foreign, and 3 if the Python code fails on a trip or the
 | `head_count` | A trusted count of those aboard as the boat leaves, or blank |
 | `km_to_next` | The distance to the next pier, up to 40,000 with 3 decimals. Blank at the last pier |
 
+A row with the same values as the one before, in all seven columns, is refused. Other columns don't
+matter, 2 equals 2.0, and a blank differs from 0. The same pier may come twice running if any value
+differs, as on a harbour cruise.
+
 **Counters** has a row for each `pier`, with its `off_reliability` and `on_reliability`. Each is a
 weight from 1 to 100, or `exact` for a counter that's never corrected, such as a ticket gate.
 Changing a count by n people costs n² times its weight, and the cheapest correction is chosen. So

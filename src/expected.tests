@@ -33,6 +33,18 @@ pub fn counted_rows(counted: [Trip]) -> Text {
   text
 }
 
+// Returns why those rows are refused, if one repeats the row before. The first is on line 2.
+pub fn refusal(rows: Str) -> Text? {
+  lines = rows.lines()
+  for at in 1..lines.size {
+    if lines[at] == lines[at - 1] {
+      return "ferry: counts: line {at + 2}: this row is the same as the one before\n"
+    }
+  }
+
+  none
+}
+
 pub fn corrected_rows(counted: [Trip]) -> Text {
   var text = ""
   for trip in counted {

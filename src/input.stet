@@ -25,6 +25,7 @@ Row is csv.Csv
 pub table Problem | message: Str {
   repeated_pier   | "this pier is listed twice"
   unknown_pier    | "this pier isn't in the file of counters"
+  repeated_row    | "this row is the same as the one before"
   repeated_trip   | "this trip has already ended, at an earlier row with no km_to_next"
   unfinished_trip | "this row has a km_to_next, but its trip has no next pier"
   no_crossing     | "a trip's first row needs a km_to_next"
@@ -119,6 +120,7 @@ pub fn read_trips(text: Str, piers: Map<Text, Counters>) -> List<Trip> {
   rows = read_rows<Row>(text)
   var found = List<Trip>(), names = Set<Text>(), first = 0
   for at, (line, row) in rows {
+    if at > 0 and row == rows[at - 1].1 { fail Invalid { line, problem: :repeated_row } }
     if names.has(row.trip) { fail Invalid { line, problem: :repeated_trip } }
     if row.km_to_next is none {
       found.push(trip_from(rows[first..at + 1], piers))

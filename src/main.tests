@@ -240,7 +240,14 @@ test "both commands print what a plain model does" (seed: u64) with scenarios {
   stdout = "{corrected_header}\n{expected.corrected_rows(counted)}"
   stderr = counted.map(expected.warning).join("")
   exit_code: u8 = if counted.any(expected.is_contradictory) { 1 } else { 0 }
-  with_counts(expected.counted_rows(counted), () => {
+  rows = expected.counted_rows(counted)
+  with_counts(rows, () => {
+    if expected.refusal(rows) is some(reason) {
+      expect run_command("{each("correct", "compare")} counts counters")
+        == CommandResult { exit_code: 2, stderr: reason }
+      return
+    }
+
     expect run_command("correct counts counters") == CommandResult { exit_code, stdout, stderr }
 
     compared = run_command("compare counts counters --crowded-at {crowded_at}")

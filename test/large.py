@@ -25,6 +25,11 @@ def with_blanks(stops, chance):
     return [(pier, lose(off), lose(on), head_count) for pier, off, on, head_count in stops]
 
 
+def twin(pier, at):
+    """Stops alternate between two piers with the same counters, so that no row is repeated."""
+    return f"{pier}{at % 2}"
+
+
 def change(counted, people):
     return "" if counted == "" else str(people - counted)
 
@@ -40,19 +45,20 @@ def check(trips):
     with open("counts.csv", "w") as file:
         file.write("trip,capacity,pier,off,on,head_count,km_to_next\n")
         for name, stops in enumerate(trips):
-            for pier, off, on, head_count in stops:
-                file.write(f"{name},400,{pier},{off},{on},{head_count},40000\n")
-            file.write(f"{name},400,D,50,0,,\n")
+            for at, (pier, off, on, head_count) in enumerate(stops):
+                file.write(f"{name},400,{twin(pier, at)},{off},{on},{head_count},40000\n")
+            file.write(f"{name},400,{twin('D', len(stops))},50,0,,\n")
 
     rows = csv.DictReader(run("correct").splitlines())
     total_load, uncertain = 0, set()
     for name, stops in enumerate(trips):
         aboard, has_blanks = 0, any("" in (off, on) for _, off, on, _ in stops)
         may_raise_zeros = any(pier == "Gate" or heads != "" for pier, _, _, heads in stops)
-        for pier, counted_off, counted_on, head_count in [*stops, ("D", 50, 0, "")]:
+        for at, stop in enumerate([*stops, ("D", 50, 0, "")]):
+            pier, counted_off, counted_on, head_count = stop
             row = next(rows)
             off, on = int(row["off"]), int(row["on"])
-            assert (row["trip"], row["pier"]) == (str(name), pier), row
+            assert (row["trip"], row["pier"]) == (str(name), twin(pier, at)), row
             assert 0 <= off <= aboard and on >= 0, row
             aboard += on - off
             assert int(row["load"]) == aboard and head_count in ("", aboard), row
@@ -79,7 +85,8 @@ def check(trips):
 
 with open("counters.csv", "w") as file:
     file.write("pier,off_reliability,on_reliability\n")
-    file.writelines(f"{pier},{off},{on}\n" for pier, (off, on) in RELIABILITIES.items())
+    for pier, (off, on) in RELIABILITIES.items():
+        file.writelines(f"{twin(pier, at)},{off},{on}\n" for at in range(2))
 
 # A busy fleet's year.
 check([[random_stop(200) for _ in range(rng.randint(1, 9))] for _ in range(50_000)])
