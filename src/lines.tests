@@ -73,3 +73,20 @@ test "a cruise may call at one pier again and again, and quotes may be in a note
   counts = "{header},note\n{rows.join("\n")}\n"
   expect run_on_files("correct", counts, counters) == CommandResult { stdout }
 }
+
+test "a spreadsheet's empty rows are skipped, anywhere in either file" with scenarios {
+  counts = ",,,,,,\n{header}\n0700,100,Town,0,42,,2\n , \t,\n0700,100,Isle,40,0,,\n  \n,,,,,,\n"
+  stdout = "{corrected_header}\n0700,100,Town,0,41,,2,41,0,-1,41\n0700,100,Isle,41,0,,,0,1,0,0\n"
+  expect run_on_files("correct", counts, "{counters},,\n") == CommandResult { stdout }
+}
+
+test "a row with only a note isn't empty, and an empty one has a line number" with scenarios {
+  rows = """
+    0700,100,Town,0,40,,2,
+    0700,100,Isle,40,0,,,
+    ,,,,,,,
+    ,,,,,,,0800 not counted
+    """
+
+  expect run_with_notes(rows) == refusal("counts: trip: can't be blank, on line 5")
+}
