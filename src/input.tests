@@ -7,10 +7,12 @@ fn piers() -> Map<Text, Counters> { read_counters("{counters_header}A,1,exact\nB
 
 fn read(rows: Str) -> List<Trip> { read_trips("{header}{rows}", piers()) }
 
-fn refusal(rows: Str) -> Text {
-  _ = read(rows) catch e { return "{e}" }
+fn file_refusal(counts: Str) -> Text {
+  _ = read_trips(counts, piers()) catch e { return "{e}" }
   "accepted"
 }
+
+fn refusal(rows: Str) -> Text { file_refusal("{header}{rows}") }
 
 test "each cell reaches its place in the trip" {
   expect read("t,90,A,1,20,19,2.125\nt,90,B,18,3,,\n") == [
@@ -171,6 +173,43 @@ test "whatever the notes, each line is one pier, or the first stray quote is nam
   }
 }
 
+const blank_cells: List<Text> = ["", "", " ", "\t", `""`, " \" \t\" "]
+
+// Returns from 1 to 10 blank cells, so a row of them may be narrower or wider than the header.
+fn blank_row(edit rng: random.Rng) -> List<Text> {
+  List.filled_by(1 + rng.below(10), _ => blank_cells[rng.below(blank_cells.size)])
+}
+
+// Puts blank rows anywhere among the file's lines, even before the first or after the last.
+fn with_blank_rows(edit rng: random.Rng, file: Str) -> Text {
+  var lines = file.lines().map(line => "{line}")
+  for _ in 0..rng.below(6) {
+    blank = blank_row(edit rng).join(",")
+    lines.insert(rng.below(lines.size + 1), blank)
+  }
+
+  start = ["", "\u{feff}"][rng.below(2)]
+  "{start}{lines.join(["\n", "\r\n"][rng.below(2)])}"
+}
+
+test "blank rows don't change what's read from either file" (seed: u64) {
+  var rng = random.new(seed)
+  counters = with_blank_rows(edit rng, "{counters_header}A,1,exact\nB,100,7")
+  counts = with_blank_rows(edit rng, "{header}{two_trips}")
+  expect read_trips(counts, read_counters(counters)) == read(two_trips)
+}
+
+// Each of these is text, though it may look like nothing.
+const faint_cells: List<Text> = ["0", `","`, `" , "`, `""""`, `"`, `"" ""`, "\u{a0}", "\u{feff}"]
+
+test "a row with text in any cell isn't skipped, and blank rows count as lines" (seed: u64) {
+  var rng = random.new(seed), cells = blank_row(edit rng)
+  cells[rng.below(cells.size)] = faint_cells[rng.below(faint_cells.size)]
+  before = with_blank_rows(edit rng, "{header}{two_trips}")
+  reason = file_refusal("{before}\n{cells.join(",")}")
+  expect reason.contains("on line {before.count("\n") + 2}")
+}
+
 // The two values that a stop's cells may have, from `pier` on. Each has two spellings.
 const spellings: List<List<List<Text>>> = [
   [["A", " A"], ["B", `"B"`]],
@@ -189,7 +228,7 @@ test "a row is another stop only if a value differs from the row before" (seed: 
     if not is_repeat { values[changed] = 1 - values[changed] }
 
     cells = List.filled_by(values.size, column => spellings[column][values[column]][rng.below(2)])
-    counts.add(["", "\n"][rng.below(2)])
+    if rng.below(2) == 0 { counts.add("{blank_row(edit rng).join(",")}\n") }
     counts.add("{whole_notes[rng.below(whole_notes.size)]},t,9,{cells.join(",")}\n")
     if is_repeat and first_repeat is none { first_repeat = counts.count("\n") }
   }
