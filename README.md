@@ -56,6 +56,9 @@ a counter that's twice as reliable takes about half as much.
 In both files:
 - **Each row is one line.** A quoted cell has to close on the line where it opens, even in the
   header or an ignored column. So a lone `"` is refused, and notes and names can't span lines.
+- **A blank row is skipped,** such as a spreadsheet's `,,,,,,`, wherever it is and however many cells
+  it has. Its cells may hold spaces and tabs, but no text, even in an ignored column. It still counts
+  in line numbers, and it doesn't separate repeated rows.
 
 ## A large correction
 Both commands warn on standard error of each trip that needed a large correction, in the trips'

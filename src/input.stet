@@ -51,7 +51,7 @@ const layout = csv.Options {
   max_row_bytes: system.no_limit,
 }
 
-// This is what `trim_cells` drops from a heading.
+// This is what `trim_cells` drops from a cell or a heading.
 const padding = ascii_set(" \t")
 
 // Fails unless the header has exactly one column for each of T's fields.
@@ -65,12 +65,27 @@ fn check_header<T: csv.Csv>(reader: csv.LineReader) {
   }
 }
 
+fn is_blank_cell(cell: Str) -> Bool {
+  trimmed = cell.trim_chars(padding)
+  unquoted = trimmed.strip_prefix("\"")?.strip_suffix("\"") else trimmed
+  unquoted.trim_chars(padding).is_empty()
+}
+
+// The reader can't judge this, since it would take such a row for the header, or refuse its width.
+// Splitting at every comma is enough, as a blank cell has none inside it.
+fn is_blank_row(line: Str, is_first: Bool) -> Bool {
+  cells = if is_first { line.trim_prefix("\u{feff}") } else { line }
+  cells.trim_suffix("\r").split(',').all(is_blank_cell)
+}
+
 // Returns each record with its line. The header is checked even if no rows follow it.
 fn read_rows<T: csv.Csv + Owned>(text: Str) -> List<(Size, T)> {
   var reader = csv.named_line_reader_with(layout), rows = List<(Size, T)>()
-  for line in text.split('\n') {
+  for at, line in text.split('\n') {
+    // The reader skips an empty line, and still counts it.
+    row = if is_blank_row(line, is_first: at == 0) { "" } else { line }
     had_header = not reader.names.is_empty()
-    match reader.add_line("{line}\n") {
+    match reader.add_line("{row}\n") {
       :row => rows.push((reader.line, reader.decode<T>(csv.RecordOptions { trim_cells: true })))
       :need_input => if not had_header and not reader.names.is_empty() { check_header<T>(reader) }
       :invalid(kind) => fail csv.ParseError { line: reader.error_line(), kind }
