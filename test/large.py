@@ -35,9 +35,14 @@ def change(counted, people):
 
 
 def run(command):
+    """Returns the lines of standard output, and the program's own on standard error."""
     arguments = [os.environ["PROGRAM"], command, "counts.csv", "counters.csv"]
-    done = subprocess.run(arguments, check=True, stdout=subprocess.PIPE, text=True, timeout=120)
-    return done.stdout
+    done = subprocess.run(arguments, capture_output=True, text=True, timeout=120)
+    assert done.returncode == 0, (done.returncode, done.stderr[-500:])
+
+    # Scripts get a development build, whose runtime also writes notes about slow steps there.
+    warnings = [line for line in done.stderr.splitlines() if line.startswith("ferry: ")]
+    return done.stdout.splitlines(), warnings
 
 
 def check(trips):
@@ -49,10 +54,11 @@ def check(trips):
                 file.write(f"{name},400,{twin(pier, at)},{off},{on},{head_count},40000\n")
             file.write(f"{name},400,{twin('D', len(stops))},50,0,,\n")
 
-    rows = csv.DictReader(run("correct").splitlines())
-    total_load, uncertain = 0, set()
+    corrected, correct_warnings = run("correct")
+    rows = csv.DictReader(corrected)
+    total_load, uncertain, warnings = 0, set(), []
     for name, stops in enumerate(trips):
-        aboard, has_blanks = 0, any("" in (off, on) for _, off, on, _ in stops)
+        aboard, size, has_blanks = 0, 0, any("" in (off, on) for _, off, on, _ in stops)
         may_raise_zeros = any(pier == "Gate" or heads != "" for pier, _, _, heads in stops)
         for at, stop in enumerate([*stops, ("D", 50, 0, "")]):
             pier, counted_off, counted_on, head_count = stop
@@ -73,10 +79,15 @@ def check(trips):
                 assert has_blanks and head_count == "", row
                 uncertain.add(name)
             total_load += aboard
+            size += abs(int(row["off_change"] or 0)) + abs(int(row["on_change"] or 0))
         assert aboard == 0, name
+        if size > 100:
+            amounts = f"{size} in all, with a capacity of 400"
+            warnings.append(f"ferry: trip {name} needed a large correction: {amounts}")
     assert next(rows, None) is None
 
-    report = run("compare").splitlines()
+    report, compare_warnings = run("compare")
+    assert correct_warnings == compare_warnings == warnings
     [total] = [line for line in report if "New passenger-km" in line]
     assert total.split()[-1] == f"{total_load * 40_000:,}", total
     listed = report[report.index(f"Trips with uncertain loads: {len(uncertain):,}") + 1 : -2]
