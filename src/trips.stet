@@ -59,6 +59,10 @@ pub spec fn invented_by(reading: Reading, people: Int) -> Int {
 // People get off before others get on. A head count is taken after both, as the boat leaves.
 pub data Stop { pier: Text, off: Reading, on: Reading, head_count: Count? = none }
 
+// This keeps the arithmetic exact too. Its largest sum is of the room that each counter has for a
+// whole trip's difference, which is at most about max_stops² times the largest Count.
+pub const max_stops = 250_000
+
 // Crossing i goes from stop i to stop i + 1.
 pub data Trip { name: Text, capacity: Capacity, stops: List<Stop>, distances: List<Kilometers> }
-  where stops.size >= 2 and distances.size == stops.size - 1
+  where 2 <= stops.size <= max_stops and distances.size == stops.size - 1
