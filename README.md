@@ -33,7 +33,8 @@ The exit code is 0 if every trip balances, 1 if any is contradictory (as in the 
 input or a missing main.foreign, and 3 if the Python code fails on a trip or the output is lost.
 
 ## The two files
-**Counts** has a row for each stop. A trip's rows come together, in the order it sailed.
+**Counts** has a row for each stop. A trip's rows come together, in the order it sailed. It may
+have up to 250,000 stops, and a longer one is refused at its 250,001st.
 
 | Column | Holds |
 |-|-|
@@ -167,7 +168,8 @@ trip to the calculations and printing the answers are only tested.
   alone anyway. The same search is run without the rule, and the answers are compared.
 - That a correction doesn't overflow, run out of stack or take too long. It's tried on 50,000 trips,
   and on trips of up to 200,000 stops, with blanks and without, and with hardly any boardings
-  (test/large.py).
+  (test/large.py). Trips of 250,000 stops are tried with the most extreme counts and reliabilities
+  (test/longest.py).
 - The Python code: its loads and busiest crossing through the program, and its departures at the
   last pier, which are never printed, by test/older_correction.py.
 - That Python code which raises, dies or gives the wrong type ends with exit code 3, and that it

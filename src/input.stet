@@ -1,7 +1,7 @@
 // Reads the two CSV files: the counters' reliabilities, and the counts.
 import csv
 import system
-import ./trips { Capacity, Count, Kilometers, Reading, Reliability, Stop, Trip }
+import ./trips { Capacity, Count, Kilometers, Reading, Reliability, Stop, Trip, max_stops }
 
 type Name = Text where not it.is_empty(), "can't be blank"
 
@@ -30,6 +30,7 @@ pub table Problem | message: Str {
   unfinished_trip | "this row has a km_to_next, but its trip has no next pier"
   no_crossing     | "a trip's first row needs a km_to_next"
   other_capacity  | "the capacity isn't the same as in the trip's first row"
+  too_many_stops  | "a trip can't have more than 250,000 stops"
 }
 
 pub data Invalid { line: Size, problem: Problem }
@@ -112,6 +113,8 @@ pub fn read_counters(text: Str) -> Map<Text, Counters> {
 
 // Builds a trip from its rows, of which only the last may lack a distance.
 fn trip_from(rows: [(Size, Row)], piers: Map<Text, Counters>) -> Trip {
+  proved require rows.size <= max_stops
+
   (first_line, first) = rows[0]
   if rows.size < 2 { fail Invalid { line: first_line, problem: :no_crossing } }
 
@@ -137,6 +140,7 @@ pub fn read_trips(text: Str, piers: Map<Text, Counters>) -> List<Trip> {
   for at, (line, row) in rows {
     if at > 0 and row == rows[at - 1].1 { fail Invalid { line, problem: :repeated_row } }
     if names.has(row.trip) { fail Invalid { line, problem: :repeated_trip } }
+    if at - first >= max_stops { fail Invalid { line, problem: :too_many_stops } }
     if row.km_to_next is none {
       found.push(trip_from(rows[first..at + 1], piers))
       names.add(row.trip)
