@@ -112,7 +112,8 @@ The older correction is given 0 for a missing count, as the operator does.
 
 ## What's proved
 The proofs cover the calculations, on every run that doesn't crash. Reading the files, passing every
-trip to the calculations and printing the answers are only tested.
+trip to the calculations and printing the answers are only tested, apart from this: the trips have
+just as many stops as there were rows read (src/input.stet).
 
 **The correction** (src/balancing.stet):
 - Corrected boardings equal corrected departures.

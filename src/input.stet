@@ -134,8 +134,10 @@ fn trip_from(rows: [(Size, Row)], piers: Map<Text, Counters>) -> Trip {
   Trip { name: first.trip, capacity: first.capacity, stops, distances }
 }
 
-pub fn read_trips(text: Str, piers: Map<Text, Counters>) -> List<Trip> {
-  rows = read_rows<Row>(text)
+fn trips_from(rows: [(Size, Row)], piers: Map<Text, Counters>) -> List<Trip> {
+  // No row is left out of the trips, and no stop is added.
+  claim if succeeds { result.sum(trip => trip.stops.size) == rows.size }
+
   var found = List<Trip>(), names = Set<Text>(), first = 0
   for at, (line, row) in rows {
     if at > 0 and row == rows[at - 1].1 { fail Invalid { line, problem: :repeated_row } }
@@ -151,4 +153,8 @@ pub fn read_trips(text: Str, piers: Map<Text, Counters>) -> List<Trip> {
   }
 
   found
+}
+
+pub fn read_trips(text: Str, piers: Map<Text, Counters>) -> List<Trip> {
+  trips_from(read_rows<Row>(text), piers)
 }
