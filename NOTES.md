@@ -1,11 +1,7 @@
 # Notes
 
 ## Open questions about the spec
-- **What if a trip can only be corrected by raising a 0?** Say that 0 board at Town, and a head
-  count finds 12 aboard as the boat leaves. Leaving the 0 alone would make the trip contradictory,
-  which rule 5 forbids, as a correction exists. So for now the zeros take the fewest people that
-  will do, and `off_change` or `on_change` shows it. Should such a trip be reported as contradictory
-  instead?
+None.
 
 ## Rules that must always hold
 1. As many people get off a trip as got on.
@@ -55,15 +51,16 @@
   before it that also conflict aren't mentioned.
 - A contradictory trip is left out of both versions' totals, the crowding changes and the uncertain
   loads, and doesn't stop other trips from being corrected.
-- `correct`'s warnings of large corrections and of contradictory trips are mixed, in the trips' order.
-  If the Python code fails, `compare` prints only that reason, with no warnings.
-- One bad row refuses the whole input, and nothing is printed but the reason.
+- `correct`'s warnings of large corrections and of contradictory trips are mixed, in the trips'
+  order. If the Python code fails, `compare` prints only that reason, with no warnings.
+- One bad row refuses the whole input, and nothing is printed but the reason. Of several faults, the
+  one that's named may not be the first in the file.
 - Files are UTF-8, with commas. Every column is required, just once and in any order, and others are
   ignored. Lines end in LF or CR LF, so a CR by itself inside quotes is part of its cell.
 - Plain spaces and tabs around a cell are dropped, inside or outside its quotes. Names are otherwise
   compared exactly, so case or a no-break space makes a different name.
-- No final line break is required. So a file that's cut off between trips, or just before a row's
-  `km_to_next`, is taken as whole. In the second case that pier becomes the trip's last.
+- A file that's cut off between trips, or just before a row's `km_to_next`, is taken as whole. In
+  the second case that pier becomes the trip's last.
 - Names are printed as given, even one such as `=1+1` that a spreadsheet would run. `correct`'s CSV
   keeps control characters too. Only the report and the warnings escape those.
 - A corrected or filled count may be above 1,000,000. `correct` prints it, but refuses it as input.

@@ -57,9 +57,13 @@ a counter that's twice as reliable takes about half as much.
 In both files:
 - **Each row is one line.** A quoted cell has to close on the line where it opens, even in the
   header or an ignored column. So a lone `"` is refused, and notes and names can't span lines.
-- **A blank row is skipped,** such as a spreadsheet's `,,,,,,`, wherever it is and however many cells
-  it has. Its cells may hold spaces and tabs, but no text, even in an ignored column. It still counts
-  in line numbers, and it doesn't separate repeated rows.
+- **A blank row is skipped,** such as a spreadsheet's `,,,,,,`, wherever it is and however many
+  cells it has. They may hold spaces and tabs, but no text, even in an ignored column. It still
+  counts in line numbers, and it doesn't separate repeated rows.
+- **A final line break is optional.** So a file that's cut off inside its last number is taken as
+  whole, with no warning: a reliability of 100 may be read as 1.
+
+Bad input is refused with exit code 2 and no output. The reason names the file and any bad line.
 
 ## A large correction
 Both commands warn on standard error of each trip that needed a large correction, in the trips'
@@ -163,6 +167,8 @@ just as many stops as there were rows read (src/input.stet).
   the right place in the output. On small random trips, all that both commands print is compared
   with a plain model (src/expected.tests). The files are also read in random layouts. Bad input, the
   wording of a contradiction, the report's layout and exit codes 2 and 3 are tried by examples.
+- That each line after the header is read as one row, unless it's blank. Files are drawn with stray
+  quotes, blank rows and repeated rows (src/input.tests).
 - That a tie goes to the later counter. Whole trips, with blanks and without, are compared count for
   count with an exhaustive search (src/model.tests).
 - That the rule for zeros doesn't change the answer for a trip whose zeros would have been left

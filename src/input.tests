@@ -241,6 +241,10 @@ test "a row is another stop only if a value differs from the row before" (seed: 
   }
 }
 
+test "a file that's cut off inside its last number is taken as whole" {
+  expect read_counters("{counters_header}A,100,1")["A"].on_reliability == :weighted(1)
+}
+
 test "rows that don't make a trip are refused" {
   whole = "t,9,A,0,1,,1\nt,9,B,1,0,,\n"
   expect read(whole + whole) fails Invalid { line: 4, problem: :repeated_trip }
