@@ -1,6 +1,6 @@
 // What the two commands should print for small trips, worked out from README.md and NOTES.md.
 import ./balancing
-import ./corrections
+import ./messages
 import ./model
 import ./trips { Trip }
 
@@ -13,7 +13,7 @@ fn km(meters: Int) -> Text { "{F64(meters) / 1000.0}" }
 
 // The reasons have a claim and tests of their own, so these are the program's words.
 fn reason(trip: Trip) -> Text {
-  _ = balancing.correct(trip.stops) catch e { return corrections.explain(e, trip) }
+  _ = balancing.correct(trip.stops) catch e { return messages.explain(e, trip) }
   "no reason"
 }
 

@@ -6,8 +6,9 @@ import cli
 import io
 import system
 import ./comparison { Comparison, Percent }
-import ./corrections
+import ./corrected_csv
 import ./input
+import ./messages
 import ./report
 import ./trips { Trip }
 
@@ -55,7 +56,7 @@ fn print(text: Str) {
 fn warn(message: Str) { Log.line("ferry: {system.unquoted_line(message)}") }
 
 fn correct(counted: [Trip]) -> u8 {
-  output = corrections.write(counted)
+  output = corrected_csv.write(counted)
   for warning in output.warnings { warn(warning) }
   print(output.csv)
   if output.has_contradiction { exit_contradictory } else { 0 }
@@ -74,7 +75,7 @@ fn compare(counted: [Trip], crowded_at: Percent) -> u8 {
 
   for compared in comparisons {
     :corrected(_, _, size) = compared.after else continue
-    if corrections.warning_if_large(compared.trip, size) is some(warning) { warn(warning) }
+    if messages.warning_if_large(compared.trip, size) is some(warning) { warn(warning) }
   }
 
   print(report.write(comparisons, crowded_at))

@@ -2,7 +2,7 @@
 import printf
 import unicode
 import ./comparison { Comparison, Crowding, Highest, Percent, Version }
-import ./corrections
+import ./messages
 import ./summary { Totals }
 import ./trips { Trip }
 
@@ -63,7 +63,7 @@ fn trip_section(compared: Comparison) -> Text {
   trip = compared.trip
   newer = match compared.after {
     :corrected(after, _, _) => findings(trip, after)
-    :contradictory(reason) => "contradictory, as {corrections.explain(reason, trip)}"
+    :contradictory(reason) => "contradictory, as {messages.explain(reason, trip)}"
   }
 
   "Trip {printf.replace_control_chars(trip.name)}, capacity {trip.capacity.with_commas()}\n"
@@ -144,7 +144,7 @@ fn contradiction_rows(comparisons: [Comparison]) -> List<List<Text>> {
   var rows = List<List<Text>>()
   for compared in comparisons {
     :contradictory(reason) = compared.after else continue
-    rows.push([compared.trip.name, corrections.explain(reason, compared.trip)])
+    rows.push([compared.trip.name, messages.explain(reason, compared.trip)])
   }
 
   rows
