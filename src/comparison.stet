@@ -1,4 +1,5 @@
-// Works out what the older and the newer correction each say about a trip.
+// Works out what the older and the newer correction each say about a trip. The report heads
+// these two versions "Old" and "New".
 import ./balancing { Contradiction }
 import ./older
 import ./trips { Capacity, Kilometers, Trip }
@@ -21,7 +22,7 @@ pub data Version { loads: List<Int>, busiest: Size, passenger_meters: i128, crow
 pub data Highest { loads: List<Int?>, peak: Int?, crowding: Crowding }
 
 pub type Outcome = corrected(Version, Highest, correction_size: Int) | contradictory(Contradiction)
-pub data Comparison { trip: Trip, before: Version, after: Outcome }
+pub data Comparison { trip: Trip, older: Version, newer: Outcome }
 
 pub fn Version.peak(self) -> Int { @loads[@busiest] }
 
@@ -113,45 +114,45 @@ fn newer_outcome(trip: Trip, crowded_at: Percent) -> Outcome {
 pub fn compare(take trip: Trip, crowded_at: Percent) -> Comparison {
   claim if succeeds { result.trip == old trip }
 
-  // The old version has the older correction's one answer, and only that correction can fail.
+  // The older version has the older correction's one answer, and only that correction can fail.
   claim older.correct.calls.size <= 1
   claim if succeeds {
     any older.correct(asked) returned given {
       asked == result.trip
-        and given.loads == result.before.loads
-        and given.busiest == result.before.busiest
+        and given.loads == result.older.loads
+        and given.busiest == result.older.busiest
     }
   }
 
   claim if fails { older.correct failed _ }
 
-  // The new version has the correction's loads, unless the trip has no correction.
+  // The newer version has the correction's loads, unless the trip has no correction.
   claim if succeeds {
-    (result.after is :corrected(_, _, _)) == balancing.can_be_corrected(result.trip.stops)
+    (result.newer is :corrected(_, _, _)) == balancing.can_be_corrected(result.trip.stops)
   }
 
-  claim if succeeds and result.after is :corrected(newer, _, _) {
+  claim if succeeds and result.newer is :corrected(newer, _, _) {
     every at, load in newer.loads { load == balancing.correct(result.trip.stops)[at].load }
   }
 
-  claim if succeeds and result.after is :corrected(_, most, _) {
+  claim if succeeds and result.newer is :corrected(_, most, _) {
     every at, load in most.loads {
       balancing.is_highest(result.trip.stops, balancing.correct(result.trip.stops), at, load)
     }
   }
 
-  claim if succeeds and result.after is :corrected(_, _, size) {
+  claim if succeeds and result.newer is :corrected(_, _, size) {
     size == balancing.correction_size(result.trip.stops, balancing.correct(result.trip.stops))
   }
 
   // Both versions are judged at the threshold that was given.
-  claim if succeeds { describes(result.before, result.trip, crowded_at) }
-  claim if succeeds and result.after is :corrected(newer, most, _) {
+  claim if succeeds { describes(result.older, result.trip, crowded_at) }
+  claim if succeeds and result.newer is :corrected(newer, most, _) {
     describes(newer, result.trip, crowded_at) and describes_highest(most, result.trip, crowded_at)
   }
 
   // No crossing is busier than the busiest, and no overloaded crossing goes unreported.
-  claim if succeeds and result.after is :corrected(newer, _, _) {
+  claim if succeeds and result.newer is :corrected(newer, _, _) {
     newer.peak() == newer.loads[newer.busiest] and every at, load in newer.loads {
       0 <= load <= newer.peak()
         and (at >= newer.busiest or load < newer.peak())
@@ -160,19 +161,21 @@ pub fn compare(take trip: Trip, crowded_at: Percent) -> Comparison {
   }
 
   answer = older.correct(trip)
-  before = version(trip, answer.loads, answer.busiest, crowded_at)
-  after = newer_outcome(trip, crowded_at)
-  Comparison { trip, before, after }
+  Comparison {
+    older: version(trip, answer.loads, answer.busiest, crowded_at),
+    newer: newer_outcome(trip, crowded_at),
+    trip,
+  }
 }
 
 // Returns the newer version if its crowding differs. A contradictory trip has none to compare.
 pub fn Comparison.crowding_change(self) -> read Version? {
   claim (result is not none)
-    == (@after is :corrected(newer, _, _) and newer.crowding != @before.crowding)
-  claim if result is some(changed) { @after is :corrected(newer, _, _) and changed == newer }
+    == (@newer is :corrected(newer, _, _) and newer.crowding != @older.crowding)
+  claim if result is some(changed) { @newer is :corrected(newer, _, _) and changed == newer }
 
-  :corrected(after, _, _) = @after else return none
-  if after.crowding == @before.crowding { none } else { after }
+  :corrected(newer, _, _) = @newer else return none
+  if newer.crowding == @older.crowding { none } else { newer }
 }
 
 // Returns whether any crossing's highest load differs from its lowest.

@@ -14,19 +14,19 @@ test "the two versions can differ in everything" {
   trip.distances[1] = 2.5
   trip.stops[0].head_count = 70
   compared = compare(trip, 80)
-  after = Version { loads: [70, 55], busiest: 0, passenger_meters: 207_500, crowding: :comfortable }
-  expect compared.before
+  newer = Version { loads: [70, 55], busiest: 0, passenger_meters: 207_500, crowding: :comfortable }
+  expect compared.older
     == Version { loads: [70, 85], busiest: 1, passenger_meters: 282_500, crowding: :crowded }
-  expect compared.after
-    == :corrected(after, Highest { loads: [70, 55], peak: 70, crowding: :comfortable }, 45)
-  expect compared.crowding_change() is some(changed) and changed == after
+  expect compared.newer
+    == :corrected(newer, Highest { loads: [70, 55], peak: 70, crowding: :comfortable }, 45)
+  expect compared.crowding_change() is some(changed) and changed == newer
   expect compare(trip, 70).crowding_change() is none
 }
 
 test "the threshold moves each version's status" {
-  // The old version's busiest crossing has 90 of 100, and the new one's has 60.
+  // The older version's busiest crossing has 90 of 100, and the newer one's has 60.
   trip = trip_of([(0, 90), (30, 0)])
-  (crowded_at, before, after) = each(
+  (crowded_at, older_status, newer_status) = each(
     (60, Crowding.crowded, Crowding.crowded),
     (61, :crowded, :comfortable),
     (90, :crowded, :comfortable),
@@ -34,21 +34,21 @@ test "the threshold moves each version's status" {
   )
 
   compared = compare(trip, crowded_at)
-  expect compared.before.crowding == before
-  expect compared.after is :corrected(newer, _, _) and newer.crowding == after
+  expect compared.older.crowding == older_status
+  expect compared.newer is :corrected(newer, _, _) and newer.crowding == newer_status
 }
 
 test "both versions break a tie for the busiest crossing in the same way" {
   compared = compare(trip_of([(0, 5), (0, 4), (3, 3), (9, 0)]), 80)
-  expect compared.before.busiest == 1
-  expect compared.after is :corrected(newer, _, _) and newer == compared.before
+  expect compared.older.busiest == 1
+  expect compared.newer is :corrected(newer, _, _) and newer == compared.older
 }
 
 test "the highest loads have their own peak and status" {
   // The lowest loads are 30, 40 and 50, so the busiest crossing isn't the one that may be fullest.
   trip = trip_of([(0, 30), (0, none), (40, none), (50, 0)])
   (crowded_at, status): (Percent, Crowding) = each((90, :crowded), (91, :comfortable))
-  expect compare(trip, crowded_at).after is :corrected(newer, most, _)
+  expect compare(trip, crowded_at).newer is :corrected(newer, most, _)
     and newer.busiest == 2
     and most == Highest { loads: [30, 90, 50], peak: 90, crowding: status }
 }
@@ -57,7 +57,7 @@ test "a contradictory trip has no change of crowding" {
   var trip = trip_of([(0, 200), (5, 0)])
   trip.stops[1].head_count = 3
   compared = compare(trip, 80)
-  expect compared.after == :contradictory(:left_aboard(3)) and compared.crowding_change() is none
+  expect compared.newer == :contradictory(:left_aboard(3)) and compared.crowding_change() is none
 }
 
 test "passenger distance is exact, even if it's negative or beyond 64 bits" {

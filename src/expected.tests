@@ -94,7 +94,7 @@ fn view(trip: Trip, take loads: List<Int>, crowded_at: Int) -> View {
   View { peak, busiest: loads.find(peak) else panic("the peak is a load"), status, meters, loads }
 }
 
-fn old_view(trip: Trip, crowded_at: Int) -> View {
+fn older_view(trip: Trip, crowded_at: Int) -> View {
   loads = List.filled_by(trip.distances.size, at => {
     trip.stops[..at + 1].sum(stop => (stop.on.count else 0) - (stop.off.count else 0))
   })
@@ -102,7 +102,7 @@ fn old_view(trip: Trip, crowded_at: Int) -> View {
   view(trip, loads, crowded_at)
 }
 
-fn new_view(trip: Trip, crowded_at: Int) -> View? {
+fn newer_view(trip: Trip, crowded_at: Int) -> View? {
   calls = try model.correction(trip.stops)
   view(trip, calls[..calls.size - 1].map(call => call.load), crowded_at)
 }
@@ -132,30 +132,30 @@ fn uncertain_row(trip: Trip, lowest: View, crowded_at: Int) -> Text? {
   "{from} to {most.status} ({most.peak} of {trip.capacity})"
 }
 
-fn section(trip: Trip, before: View, after: View?) -> List<Text> {
+fn section(trip: Trip, older: View, newer: View?) -> List<Text> {
   highest = model.highest_loads(trip.stops)
   var lines: List<Text> = [
     "Trip {trip.name}, capacity {trip.capacity}",
     "Crossing km Old load New load Change Head count",
   ]
-  for at, load in before.loads {
-    var newer = "? ?"
-    if after is some(seen) {
+  for at, load in older.loads {
+    var cells = "? ?"
+    if newer is some(seen) {
       change = seen.loads[at] - load
-      newer = "{range(seen.loads[at], highest[at])} {if change > 0 { "+" } else { "" }}{change}"
+      cells = "{range(seen.loads[at], highest[at])} {if change > 0 { "+" } else { "" }}{change}"
     }
 
     heads = cell(trip.stops[at].head_count)
-    lines.push("{crossing(trip, at)} {km(trip.distances[at].units)} {load} {newer} {heads}".trim())
+    lines.push("{crossing(trip, at)} {km(trip.distances[at].units)} {load} {cells} {heads}".trim())
   }
 
-  verdict = if after is some(seen) {
+  verdict = if newer is some(seen) {
     findings(trip, seen)
   } else {
     "contradictory, as {reason(trip)}"
   }
 
-  lines + ["Old: {findings(trip, before)}", "New: {verdict}", ""]
+  lines + ["Old: {findings(trip, older)}", "New: {verdict}", ""]
 }
 
 // Returns the report's lines, with no indentation and one space between columns.
@@ -163,18 +163,18 @@ pub fn report(counted: [Trip], crowded_at: Int) -> List<Text> {
   var lines = List<Text>(), changes = List<Text>(), contradictory = List<Text>()
   var pairs = List<(View, View)>(), uncertain = List<Text>()
   for trip in counted {
-    (before, after) = (old_view(trip, crowded_at), new_view(trip, crowded_at))
-    lines += section(trip, before, after)
-    newer = after else {
+    (older, newer) = (older_view(trip, crowded_at), newer_view(trip, crowded_at))
+    lines += section(trip, older, newer)
+    seen = newer else {
       contradictory.push("{trip.name} {reason(trip)}")
       continue
     }
 
-    pairs.push((before, newer))
-    if uncertain_row(trip, newer, crowded_at) is some(listed) { uncertain.push(listed) }
-    if before.status != newer.status {
-      from = "{before.status} ({before.peak} of {trip.capacity})"
-      changes.push("{trip.name} {from} -> {newer.status} ({newer.peak} of {trip.capacity})")
+    pairs.push((older, seen))
+    if uncertain_row(trip, seen, crowded_at) is some(listed) { uncertain.push(listed) }
+    if older.status != seen.status {
+      from = "{older.status} ({older.peak} of {trip.capacity})"
+      changes.push("{trip.name} {from} -> {seen.status} ({seen.peak} of {trip.capacity})")
     }
   }
 

@@ -74,12 +74,12 @@ fn compare(counted: [Trip], crowded_at: Percent) -> u8 {
   }
 
   for compared in comparisons {
-    :corrected(_, _, size) = compared.after else continue
+    :corrected(_, _, size) = compared.newer else continue
     if messages.warning_if_large(compared.trip, size) is some(warning) { warn(warning) }
   }
 
   print(report.write(comparisons, crowded_at))
-  if comparisons.any(compared => compared.after is :contradictory(_)) {
+  if comparisons.any(compared => compared.newer is :contradictory(_)) {
     exit_contradictory
   } else {
     0

@@ -128,7 +128,7 @@ test "compare prints the example's report" with scenarios {
 }
 
 test "--crowded-at moves the threshold" with scenarios {
-  // The busiest crossing has 70 of 80 in the old version, and 60 in the new.
+  // The busiest crossing has 70 of 80 in the older version, and 60 in the newer.
   with_counts(uneven, () => {
     usual = run_command("compare counts counters")
     expect usual.exit_code == 0
@@ -191,10 +191,10 @@ test "any loads that Python gives are reported exactly" (first: Int, second: Int
   with_counts(uneven, () => {
     outcome = run_command("compare counts counters")
     expect outcome.exit_code == 0
-    for at, (old_load, new_load) in [(first, 48), (second, 60)] {
+    for at, (older_load, newer_load) in [(first, 48), (second, 60)] {
       cells = outcome.stdout.lines()[2 + at].words().map(word => word.replace(",", ""))
       expect cells.last_items(3).map(cell => i128.parse(cell))
-        == [i128(old_load), i128(new_load), i128(new_load) - old_load]
+        == [i128(older_load), i128(newer_load), i128(newer_load) - older_load]
     }
   })
 }

@@ -33,16 +33,16 @@ fn indented(rows: [List<Text>], alignments: [unicode.Align] = []) -> Text {
 fn crossings_table(compared: Comparison) -> Text {
   trip = compared.trip
   var rows: List<List<Text>> = [["Crossing", "km", "Old load", "New load", "Change", "Head count"]]
-  for at, old_load in compared.before.loads {
+  for at, older_load in compared.older.loads {
     var row: List<Text> = [
       crossing_name(trip, at),
       kilometers(trip.distances[at].units),
-      old_load.with_commas(),
+      older_load.with_commas(),
     ]
-    match compared.after {
-      :corrected(after, highest, _) => row.append([
-        load_range(after.loads[at], highest.loads[at]),
-        signed_change(old_load, after.loads[at]),
+    match compared.newer {
+      :corrected(newer, highest, _) => row.append([
+        load_range(newer.loads[at], highest.loads[at]),
+        signed_change(older_load, newer.loads[at]),
       ])
       :contradictory(_) => row.append(["?", "?"])
     }
@@ -61,23 +61,23 @@ fn findings(trip: Trip, version: Version) -> Text {
 
 fn trip_section(compared: Comparison) -> Text {
   trip = compared.trip
-  newer = match compared.after {
-    :corrected(after, _, _) => findings(trip, after)
+  verdict = match compared.newer {
+    :corrected(newer, _, _) => findings(trip, newer)
     :contradictory(reason) => "contradictory, as {messages.explain(reason, trip)}"
   }
 
   "Trip {printf.replace_control_chars(trip.name)}, capacity {trip.capacity.with_commas()}\n"
     + crossings_table(compared)
-    + indented([["Old:", findings(trip, compared.before)], ["New:", newer]])
+    + indented([["Old:", findings(trip, compared.older)], ["New:", verdict]])
 }
 
 fn totals_table(totals: Totals) -> Text {
   "Totals for {totals.balanced.with_noun("balanced trip")}\n" + indented(
     [
-      ["Old passenger-km", kilometers(totals.old_meters)],
-      ["New passenger-km", kilometers(totals.new_meters)],
+      ["Old passenger-km", kilometers(totals.older_meters)],
+      ["New passenger-km", kilometers(totals.newer_meters)],
       ["Trips whose busiest crossing moves", totals.busiest_moves.with_commas()],
-      ["Trips with a negative old load", totals.negative_old_load.with_commas()],
+      ["Trips with a negative old load", totals.negative_older_load.with_commas()],
     ],
     [:left, :right],
   )
@@ -106,15 +106,15 @@ fn crowding_change_rows(comparisons: [Comparison]) -> List<List<Text>> {
   claim result.map(row => row.first())
     == comparisons
       .filter(
-        each => each.after is :corrected(newer, _, _) and newer.crowding != each.before.crowding
+        each => each.newer is :corrected(newer, _, _) and newer.crowding != each.older.crowding
       )
       .map(each => some(each.trip.name))
 
   var rows = List<List<Text>>()
   for compared in comparisons {
-    after = compared.crowding_change() else continue
+    newer = compared.crowding_change() else continue
     trip = compared.trip
-    rows.push([trip.name, crowding_of(compared.before, trip), "->", crowding_of(after, trip)])
+    rows.push([trip.name, crowding_of(compared.older, trip), "->", crowding_of(newer, trip)])
   }
 
   rows
@@ -123,15 +123,15 @@ fn crowding_change_rows(comparisons: [Comparison]) -> List<List<Text>> {
 fn uncertain_rows(comparisons: [Comparison]) -> List<List<Text>> {
   claim result.map(row => row.first())
     == comparisons
-      .filter(each => each.after is :corrected(newer, most, _) and newer.is_uncertain(most))
+      .filter(each => each.newer is :corrected(newer, most, _) and newer.is_uncertain(most))
       .map(each => some(each.trip.name))
 
   var rows = List<List<Text>>()
   for compared in comparisons {
-    :corrected(after, highest, _) = compared.after else continue
-    if not after.is_uncertain(highest) { continue }
+    :corrected(newer, highest, _) = compared.newer else continue
+    if not newer.is_uncertain(highest) { continue }
     trip = compared.trip
-    rows.push([trip.name, crowding_of(after, trip), "to", worst_crowding(highest, trip)])
+    rows.push([trip.name, crowding_of(newer, trip), "to", worst_crowding(highest, trip)])
   }
 
   rows
@@ -139,11 +139,11 @@ fn uncertain_rows(comparisons: [Comparison]) -> List<List<Text>> {
 
 fn contradiction_rows(comparisons: [Comparison]) -> List<List<Text>> {
   claim result.map(row => row.first())
-    == comparisons.filter(each => each.after is :contradictory(_)).map(each => some(each.trip.name))
+    == comparisons.filter(each => each.newer is :contradictory(_)).map(each => some(each.trip.name))
 
   var rows = List<List<Text>>()
   for compared in comparisons {
-    :contradictory(reason) = compared.after else continue
+    :contradictory(reason) = compared.newer else continue
     rows.push([compared.trip.name, messages.explain(reason, compared.trip)])
   }
 

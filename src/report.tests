@@ -62,8 +62,8 @@ test "just the trips whose crowding changes are listed" (drawn: List<(Busy, Busy
   for at, (first_on, off, on, last_off) in drawn {
     var trip = trip_of([(0, first_on), (off, on), (last_off, 0)])
     trip.name = "T{at}"
-    new_loads = balancing.correct(trip.stops).map(call => call.load)
-    if model_status([first_on, first_on - off + on]) != model_status(new_loads) {
+    newer_loads = balancing.correct(trip.stops).map(call => call.load)
+    if model_status([first_on, first_on - off + on]) != model_status(newer_loads) {
       expected.push(trip.name)
     }
 
