@@ -1,6 +1,7 @@
 // Works out what the older and the newer correction each say about a trip. The report heads
 // these two versions "Old" and "New".
-import ./balancing { Contradiction }
+import ./balancing
+import ./corrections { CorrectedTrip, Correction, Outcome }
 import ./older
 import ./trips { Capacity, Kilometers, Trip }
 
@@ -21,8 +22,10 @@ pub data Version { loads: List<Int>, busiest: Size, passenger_meters: i128, crow
 // those, and the status at that load. A load is none if it's unlimited.
 pub data Highest { loads: List<Int?>, peak: Int?, crowding: Crowding }
 
-pub type Outcome = corrected(Version, Highest, correction_size: Int) | contradictory(Contradiction)
-pub data Comparison { trip: Trip, older: Version, newer: Outcome }
+// The newer version is the trip at its lowest loads. Missing counts may leave room for higher ones.
+pub data Bounds { lowest: Version, highest: Highest }
+
+pub data Comparison { trip: Trip, older: Version, newer: Outcome<Bounds> }
 
 pub fn Version.peak(self) -> Int { @loads[@busiest] }
 
@@ -102,17 +105,18 @@ fn highest(trip: Trip, take loads: List<Int?>, crowded_at: Percent) -> Highest {
   Highest { loads, peak, crowding: status }
 }
 
-fn newer_outcome(trip: Trip, crowded_at: Percent) -> Outcome {
-  calls = balancing.correct(trip.stops) catch contradiction { return :contradictory(contradiction) }
-  loads = calls[..trip.distances.size].map(call => call.load)
+fn bounds(trip: Trip, correction: Correction, crowded_at: Percent) -> Bounds {
+  crossings = trip.distances.size
+  loads = correction.calls[..crossings].map(call => call.load)
   busiest = loads.find_max_by(load => load) else panic("a trip has a crossing")
-  most = balancing.highest_loads(trip.stops, calls)[..trip.distances.size]
-  size = balancing.correction_size(trip.stops, calls)
-  :corrected(version(trip, loads, busiest, crowded_at), highest(trip, most, crowded_at), size)
+  Bounds {
+    lowest: version(trip, loads, busiest, crowded_at),
+    highest: highest(trip, correction.highest_loads[..crossings], crowded_at),
+  }
 }
 
-pub fn compare(take trip: Trip, crowded_at: Percent) -> Comparison {
-  claim if succeeds { result.trip == old trip }
+pub fn compare(corrected: CorrectedTrip, crowded_at: Percent) -> Comparison {
+  claim if succeeds { result.trip == corrected.trip }
 
   // The older version has the older correction's one answer, and only that correction can fail.
   claim older.correct.calls.size <= 1
@@ -128,61 +132,63 @@ pub fn compare(take trip: Trip, crowded_at: Percent) -> Comparison {
 
   // The newer version has the correction's loads, unless the trip has no correction.
   claim if succeeds {
-    (result.newer is :corrected(_, _, _)) == balancing.can_be_corrected(result.trip.stops)
+    (result.newer is :corrected(_)) == balancing.can_be_corrected(result.trip.stops)
   }
 
-  claim if succeeds and result.newer is :corrected(newer, _, _) {
-    every at, load in newer.loads { load == balancing.correct(result.trip.stops)[at].load }
+  claim if succeeds and result.newer is :corrected(newer) {
+    every at, load in newer.lowest.loads { load == balancing.correct(result.trip.stops)[at].load }
   }
 
-  claim if succeeds and result.newer is :corrected(_, most, _) {
-    every at, load in most.loads {
+  claim if succeeds and result.newer is :corrected(newer) {
+    every at, load in newer.highest.loads {
       balancing.is_highest(result.trip.stops, balancing.correct(result.trip.stops), at, load)
     }
   }
 
-  claim if succeeds and result.newer is :corrected(_, _, size) {
-    size == balancing.correction_size(result.trip.stops, balancing.correct(result.trip.stops))
-  }
-
   // Both versions are judged at the threshold that was given.
   claim if succeeds { describes(result.older, result.trip, crowded_at) }
-  claim if succeeds and result.newer is :corrected(newer, most, _) {
-    describes(newer, result.trip, crowded_at) and describes_highest(most, result.trip, crowded_at)
+  claim if succeeds and result.newer is :corrected(newer) {
+    describes(newer.lowest, result.trip, crowded_at)
+      and describes_highest(newer.highest, result.trip, crowded_at)
   }
 
   // No crossing is busier than the busiest, and no overloaded crossing goes unreported.
-  claim if succeeds and result.newer is :corrected(newer, _, _) {
-    newer.peak() == newer.loads[newer.busiest] and every at, load in newer.loads {
-      0 <= load <= newer.peak()
-        and (at >= newer.busiest or load < newer.peak())
-        and (load <= result.trip.capacity or newer.crowding == :over_capacity)
-    }
+  claim if succeeds and result.newer is :corrected(newer) {
+    newer.lowest.peak() == newer.lowest.loads[newer.lowest.busiest]
+      and every at, load in newer.lowest.loads {
+        0 <= load <= newer.lowest.peak()
+          and (at >= newer.lowest.busiest or load < newer.lowest.peak())
+          and (load <= result.trip.capacity or newer.lowest.crowding == :over_capacity)
+      }
   }
 
+  trip = corrected.trip
   answer = older.correct(trip)
   Comparison {
-    older: version(trip, answer.loads, answer.busiest, crowded_at),
-    newer: newer_outcome(trip, crowded_at),
     trip,
+    older: version(trip, answer.loads, answer.busiest, crowded_at),
+    newer: match corrected.outcome {
+      :corrected(correction) => :corrected(bounds(trip, correction, crowded_at))
+      :contradictory(reason) => :contradictory(reason)
+    },
   }
 }
 
 // Returns the newer version if its crowding differs. A contradictory trip has none to compare.
 pub fn Comparison.crowding_change(self) -> read Version? {
   claim (result is not none)
-    == (@newer is :corrected(newer, _, _) and newer.crowding != @older.crowding)
-  claim if result is some(changed) { @newer is :corrected(newer, _, _) and changed == newer }
+    == (@newer is :corrected(newer) and newer.lowest.crowding != @older.crowding)
+  claim if result is some(changed) { @newer is :corrected(newer) and changed == newer.lowest }
 
-  :corrected(newer, _, _) = @newer else return none
-  if newer.crowding == @older.crowding { none } else { newer }
+  :corrected(newer) = @newer else return none
+  if newer.lowest.crowding == @older.crowding { none } else { newer.lowest }
 }
 
 // Returns whether any crossing's highest load differs from its lowest.
-pub fn Version.is_uncertain(self, most: Highest) -> Bool {
-  claim if most.loads.size == @loads.size {
-    result == any at, load in @loads { most.loads[at] != load }
+pub fn Bounds.is_uncertain(self) -> Bool {
+  claim if @highest.loads.size == @lowest.loads.size {
+    result == any at, load in @lowest.loads { @highest.loads[at] != load }
   }
 
-  most.loads != @loads.map(load => some(load))
+  @highest.loads != @lowest.loads.map(load => some(load))
 }

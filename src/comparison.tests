@@ -1,4 +1,4 @@
-import ./samples { trip_of }
+import ./samples { comparison_of, trip_of }
 
 test "a boat is crowded from the threshold until it's more than full" {
   expect crowding(-4, 100, 1) == :comfortable
@@ -13,14 +13,21 @@ test "the two versions can differ in everything" {
   var trip = trip_of([(0, 70), (10, 25), (40, 0)])
   trip.distances[1] = 2.5
   trip.stops[0].head_count = 70
-  compared = compare(trip, 80)
-  newer = Version { loads: [70, 55], busiest: 0, passenger_meters: 207_500, crowding: :comfortable }
+  compared = comparison_of(trip, 80)
+  lowest = Version {
+    loads: [70, 55],
+    busiest: 0,
+    passenger_meters: 207_500,
+    crowding: :comfortable,
+  }
+
+  most = Highest { loads: [70, 55], peak: 70, crowding: :comfortable }
   expect compared.older
     == Version { loads: [70, 85], busiest: 1, passenger_meters: 282_500, crowding: :crowded }
-  expect compared.newer
-    == :corrected(newer, Highest { loads: [70, 55], peak: 70, crowding: :comfortable }, 45)
-  expect compared.crowding_change() is some(changed) and changed == newer
-  expect compare(trip, 70).crowding_change() is none
+  expect compared.newer == :corrected(Bounds { lowest, highest: most })
+  expect corrections.correct(trip).outcome is :corrected(correction) and correction.size == 45
+  expect compared.crowding_change() is some(changed) and changed == lowest
+  expect comparison_of(trip, 70).crowding_change() is none
 }
 
 test "the threshold moves each version's status" {
@@ -33,30 +40,30 @@ test "the threshold moves each version's status" {
     (91, :comfortable, :comfortable),
   )
 
-  compared = compare(trip, crowded_at)
+  compared = comparison_of(trip, crowded_at)
   expect compared.older.crowding == older_status
-  expect compared.newer is :corrected(newer, _, _) and newer.crowding == newer_status
+  expect compared.newer is :corrected(newer) and newer.lowest.crowding == newer_status
 }
 
 test "both versions break a tie for the busiest crossing in the same way" {
-  compared = compare(trip_of([(0, 5), (0, 4), (3, 3), (9, 0)]), 80)
+  compared = comparison_of(trip_of([(0, 5), (0, 4), (3, 3), (9, 0)]), 80)
   expect compared.older.busiest == 1
-  expect compared.newer is :corrected(newer, _, _) and newer == compared.older
+  expect compared.newer is :corrected(newer) and newer.lowest == compared.older
 }
 
 test "the highest loads have their own peak and status" {
   // The lowest loads are 30, 40 and 50, so the busiest crossing isn't the one that may be fullest.
   trip = trip_of([(0, 30), (0, none), (40, none), (50, 0)])
   (crowded_at, status): (Percent, Crowding) = each((90, :crowded), (91, :comfortable))
-  expect compare(trip, crowded_at).newer is :corrected(newer, most, _)
-    and newer.busiest == 2
-    and most == Highest { loads: [30, 90, 50], peak: 90, crowding: status }
+  expect comparison_of(trip, crowded_at).newer is :corrected(newer)
+    and newer.lowest.busiest == 2
+    and newer.highest == Highest { loads: [30, 90, 50], peak: 90, crowding: status }
 }
 
 test "a contradictory trip has no change of crowding" {
   var trip = trip_of([(0, 200), (5, 0)])
   trip.stops[1].head_count = 3
-  compared = compare(trip, 80)
+  compared = comparison_of(trip, 80)
   expect compared.newer == :contradictory(:left_aboard(3)) and compared.crowding_change() is none
 }
 

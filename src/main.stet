@@ -7,6 +7,7 @@ import io
 import system
 import ./comparison { Comparison, Percent }
 import ./corrected_csv
+import ./corrections { CorrectedTrip }
 import ./input
 import ./messages
 import ./report
@@ -46,6 +47,12 @@ fn read_trips(counts: cli.File, counters: cli.File) -> List<Trip> {
   input.read_trips(counts_text, piers) catch e { fail bad_input("{counts}: {e}") }
 }
 
+fn read_and_correct(counts: cli.File, counters: cli.File) -> List<CorrectedTrip> {
+  var corrected = List<CorrectedTrip>()
+  for trip in take read_trips(counts, counters) { corrected.push(corrections.correct(trip)) }
+  corrected
+}
+
 fn print(text: Str) {
   io.write_stdout(text) catch e {
     fail Failure { exit_code: exit_failed, message: "the output is incomplete: {e}" }
@@ -55,41 +62,37 @@ fn print(text: Str) {
 // Prints the message on standard error, with any control characters escaped.
 fn warn(message: Str) { Log.line("ferry: {system.unquoted_line(message)}") }
 
-fn correct(counted: [Trip]) -> u8 {
-  output = corrected_csv.write(counted)
-  for warning in output.warnings { warn(warning) }
-  print(output.csv)
-  if output.has_contradiction { exit_contradictory } else { 0 }
+// Prints a command's warnings and its output, and returns its exit code.
+fn finish(corrected: [CorrectedTrip], warnings: [Text], output: Str) -> u8 {
+  for warning in warnings { warn(warning) }
+  print(output)
+  if corrected.any(each => each.is_contradictory()) { exit_contradictory } else { 0 }
 }
 
-fn compare(counted: [Trip], crowded_at: Percent) -> u8 {
-  var comparisons = List<Comparison>()
-  for trip in counted {
-    compared = comparison.compare(trip, crowded_at) catch e {
-      message = "the older correction failed on trip {trip.name}: {e.reason}"
-      fail Failure { exit_code: exit_failed, message }
-    }
+fn correct(corrected: [CorrectedTrip]) -> u8 {
+  finish(corrected, corrected.filter_map(messages.any_warning), corrected_csv.write(corrected))
+}
 
-    comparisons.push(compared)
+fn compare_trip(corrected: CorrectedTrip, crowded_at: Percent) -> Comparison {
+  comparison.compare(corrected, crowded_at) catch e {
+    message = "the older correction failed on trip {corrected.trip.name}: {e.reason}"
+    fail Failure { exit_code: exit_failed, message }
   }
+}
 
-  for compared in comparisons {
-    :corrected(_, _, size) = compared.newer else continue
-    if messages.warning_if_large(compared.trip, size) is some(warning) { warn(warning) }
-  }
-
-  print(report.write(comparisons, crowded_at))
-  if comparisons.any(compared => compared.newer is :contradictory(_)) {
-    exit_contradictory
-  } else {
-    0
-  }
+// The report explains the contradictory trips itself, so they have no warnings.
+fn compare(corrected: [CorrectedTrip], crowded_at: Percent) -> u8 {
+  comparisons = corrected.map(each => compare_trip(each, crowded_at))
+  warnings = corrected.filter_map(messages.warning_if_large)
+  finish(corrected, warnings, report.write(comparisons, crowded_at))
 }
 
 fn run(command: Command) -> u8 {
   match command {
-    :correct(counts, counters) => correct(read_trips(counts, counters))
-    :compare(counts, counters, options) => compare(read_trips(counts, counters), options.crowded_at)
+    :correct(counts, counters) => correct(read_and_correct(counts, counters))
+    :compare(counts, counters, options) => {
+      compare(read_and_correct(counts, counters), options.crowded_at)
+    }
   }
 }
 

@@ -1,13 +1,24 @@
 // Words what both commands say of a trip that's contradictory, or that needed a large correction.
 import ./balancing { Contradiction }
+import ./corrections { CorrectedTrip }
 import ./trips { Trip }
 
-// A correction is large if its size is more than a quarter of the capacity.
-pub fn warning_if_large(trip: Trip, size: Int) -> Text? {
-  claim (result is not none) == (4 * size > trip.capacity)
+// Returns the trip's warning, if it's contradictory or needed a large correction.
+pub fn any_warning(corrected: CorrectedTrip) -> Text? {
+  :contradictory(reason) = corrected.outcome else return warning_if_large(corrected)
+  "trip {corrected.trip.name} is contradictory: {explain(reason, corrected.trip)}"
+}
 
-  if size <= trip.capacity / 4 { return none }
-  "trip {trip.name} needed a large correction: {size} in all, with a capacity of {trip.capacity}"
+pub fn warning_if_large(corrected: CorrectedTrip) -> Text? {
+  claim (result is not none)
+    == (corrected.outcome is :corrected(correction)
+      and 4 * correction.size > corrected.trip.capacity)
+
+  trip = corrected.trip
+  :corrected(correction) = corrected.outcome else return none
+  if not correction.is_large(trip.capacity) { return none }
+  amounts = "{correction.size} in all, with a capacity of {trip.capacity}"
+  "trip {trip.name} needed a large correction: {amounts}"
 }
 
 // Describes the load at one end of a stretch, which is a head count unless the trip ends there.

@@ -40,9 +40,9 @@ fn crossings_table(compared: Comparison) -> Text {
       older_load.with_commas(),
     ]
     match compared.newer {
-      :corrected(newer, highest, _) => row.append([
-        load_range(newer.loads[at], highest.loads[at]),
-        signed_change(older_load, newer.loads[at]),
+      :corrected(newer) => row.append([
+        load_range(newer.lowest.loads[at], newer.highest.loads[at]),
+        signed_change(older_load, newer.lowest.loads[at]),
       ])
       :contradictory(_) => row.append(["?", "?"])
     }
@@ -62,7 +62,7 @@ fn findings(trip: Trip, version: Version) -> Text {
 fn trip_section(compared: Comparison) -> Text {
   trip = compared.trip
   verdict = match compared.newer {
-    :corrected(newer, _, _) => findings(trip, newer)
+    :corrected(newer) => findings(trip, newer.lowest)
     :contradictory(reason) => "contradictory, as {messages.explain(reason, trip)}"
   }
 
@@ -106,7 +106,7 @@ fn crowding_change_rows(comparisons: [Comparison]) -> List<List<Text>> {
   claim result.map(row => row.first())
     == comparisons
       .filter(
-        each => each.newer is :corrected(newer, _, _) and newer.crowding != each.older.crowding
+        each => each.newer is :corrected(newer) and newer.lowest.crowding != each.older.crowding
       )
       .map(each => some(each.trip.name))
 
@@ -123,15 +123,16 @@ fn crowding_change_rows(comparisons: [Comparison]) -> List<List<Text>> {
 fn uncertain_rows(comparisons: [Comparison]) -> List<List<Text>> {
   claim result.map(row => row.first())
     == comparisons
-      .filter(each => each.newer is :corrected(newer, most, _) and newer.is_uncertain(most))
+      .filter(each => each.newer is :corrected(newer) and newer.is_uncertain())
       .map(each => some(each.trip.name))
 
   var rows = List<List<Text>>()
   for compared in comparisons {
-    :corrected(newer, highest, _) = compared.newer else continue
-    if not newer.is_uncertain(highest) { continue }
+    :corrected(newer) = compared.newer else continue
+    if not newer.is_uncertain() { continue }
     trip = compared.trip
-    rows.push([trip.name, crowding_of(newer, trip), "to", worst_crowding(highest, trip)])
+    (from, to) = (crowding_of(newer.lowest, trip), worst_crowding(newer.highest, trip))
+    rows.push([trip.name, from, "to", to])
   }
 
   rows

@@ -1,4 +1,6 @@
 // Helpers that build trips for the tests.
+import ./comparison { Comparison, Percent }
+import ./corrections
 import ./trips { Count, Kilometers, Reading, Stop, Trip }
 
 // Returns a stop for each pair of departures and boardings. All counters are equally reliable.
@@ -15,4 +17,8 @@ pub fn trip_of(counts: [(Count?, Count?)]) -> Trip {
   distance: Kilometers = 1
   distances = List.filled(counts.size - 1, distance)
   Trip { name: "T", capacity: 100, stops: stops_of(counts), distances }
+}
+
+pub fn comparison_of(trip: Trip, crowded_at: Percent) -> Comparison {
+  comparison.compare(corrections.correct(trip), crowded_at)
 }

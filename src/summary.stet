@@ -11,30 +11,30 @@ pub data Totals {
 }
 
 pub fn totals(comparisons: [Comparison]) -> Totals {
-  claim result.balanced == comparisons.count(each => each.newer is :corrected(_, _, _))
+  claim result.balanced == comparisons.count(each => each.newer is :corrected(_))
   claim result.older_meters == comparisons.sum(each => {
-    if each.newer is :corrected(_, _, _) { each.older.passenger_meters } else { 0 }
+    if each.newer is :corrected(_) { each.older.passenger_meters } else { 0 }
   })
 
   claim result.newer_meters == comparisons.sum(each => {
-    if each.newer is :corrected(newer, _, _) { newer.passenger_meters } else { 0 }
+    if each.newer is :corrected(newer) { newer.lowest.passenger_meters } else { 0 }
   })
 
   claim result.busiest_moves == comparisons.count(each => {
-    each.newer is :corrected(newer, _, _) and newer.busiest != each.older.busiest
+    each.newer is :corrected(newer) and newer.lowest.busiest != each.older.busiest
   })
 
   claim result.negative_older_load == comparisons.count(each => {
-    each.newer is :corrected(_, _, _) and not each.older.loads.all(load => load >= 0)
+    each.newer is :corrected(_) and not each.older.loads.all(load => load >= 0)
   })
 
   var sums = Totals {}
   for compared in comparisons {
-    :corrected(newer, _, _) = compared.newer else continue
+    :corrected(newer) = compared.newer else continue
     sums.balanced += 1
     sums.older_meters += compared.older.passenger_meters
-    sums.newer_meters += newer.passenger_meters
-    if newer.busiest != compared.older.busiest { sums.busiest_moves += 1 }
+    sums.newer_meters += newer.lowest.passenger_meters
+    if newer.lowest.busiest != compared.older.busiest { sums.busiest_moves += 1 }
     if compared.older.loads.any(load => load < 0) { sums.negative_older_load += 1 }
   }
 

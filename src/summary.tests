@@ -1,9 +1,7 @@
-import ./samples { trip_of }
+import ./samples { comparison_of, trip_of }
 import ./trips { Trip }
 
-fn totals_of(counted: [Trip]) -> Totals {
-  totals(counted.map(trip => comparison.compare(trip, 80)))
-}
+fn totals_of(counted: [Trip]) -> Totals { totals(counted.map(trip => comparison_of(trip, 80))) }
 
 test "the busiest crossing can move either way" {
   // The older loads are 10 and 12, and the newer ones are 6 and 4.
