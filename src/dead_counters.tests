@@ -1,6 +1,7 @@
 // Whole runs of the program on files with missing counts.
 import server/scenarios { CommandResult }
-import ./runs { corrected_header, equal_counters, run_on }
+import ./runs { equal_counters, run_on }
+import ./samples { corrected_header }
 
 test "a filled count has no change, and other trips are corrected as usual" with scenarios {
   rows = """

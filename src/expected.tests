@@ -34,7 +34,7 @@ pub fn counted_rows(counted: [Trip]) -> Text {
 }
 
 // Returns why those rows are refused, if one repeats the row before. The first is on line 2.
-pub fn refusal(rows: Str) -> Text? {
+pub fn repeated_row_message(rows: Str) -> Text? {
   lines = rows.lines()
   for at in 1..lines.size {
     if lines[at] == lines[at - 1] {

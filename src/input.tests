@@ -1,18 +1,14 @@
 import random
+import ./samples { counters_file, counters_header, counts_file, counts_header }
 
-const counters_header = "pier,off_reliability,on_reliability\n"
-const header = "trip,capacity,pier,off,on,head_count,km_to_next\n"
+fn piers() -> Map<Text, Counters> { read_counters(counters_file("A,1,exact\nB,100,7\n")) }
 
-fn piers() -> Map<Text, Counters> { read_counters("{counters_header}A,1,exact\nB,100,7\n") }
+fn read(rows: Str) -> List<Trip> { read_trips(counts_file(rows), piers()) }
 
-fn read(rows: Str) -> List<Trip> { read_trips("{header}{rows}", piers()) }
-
-fn file_refusal(counts: Str) -> Text {
+fn why_refused(counts: Str) -> Text {
   _ = read_trips(counts, piers()) catch e { return "{e}" }
   "accepted"
 }
-
-fn refusal(rows: Str) -> Text { file_refusal("{header}{rows}") }
 
 test "each cell reaches its place in the trip" {
   expect read("t,90,A,1,20,19,2.125\nt,90,B,18,3,,\n") == [
@@ -46,7 +42,7 @@ test "a blank count is missing, and isn't 0" {
 
 test "a column of counts can't be left out, and nor can a row's cells" {
   name = each("off", "on")
-  expect read_trips(header.replace(",{name},", ","), piers()) fails MissingColumn { .. }
+  expect read_trips(counts_file("").replace(",{name},", ","), piers()) fails MissingColumn { .. }
   expect read("t,9,A,0,1,,1\nt,9,B{each("", ",", ",,", ",,,")}") fails csv.ParseError { .. }
 }
 
@@ -69,7 +65,7 @@ test "spaces are dropped around a quoted cell too" {
 
 test "columns that aren't needed may be blank, or have the same name" {
   unneeded = each(", , ", ",note,note")
-  expect read_counters("{counters_header.trim()}{unneeded}\nA,1,2,,\n").keys() == ["A"]
+  expect read_counters("{counters_header}{unneeded}\nA,1,2,,\n").keys() == ["A"]
 }
 
 const paddings: List<Text> = ["", "", " ", "\t "]
@@ -102,8 +98,8 @@ fn random_layout(edit rng: random.Rng, rows: [List<Text>]) -> Text {
 test "a file's layout doesn't change what's read from it" (seed: u64) {
   var rng = random.new(seed)
   name = "the \"late\" one,\rSunday"
-  counters = random_layout(edit rng, csv.rows("{counters_header}A,1,exact\nB,100,7", ','))
-  var rows = csv.rows("{header}t,90,A,1,20,19,2.125\nt,90,B,18,3,,", ',')
+  counters = random_layout(edit rng, csv.rows(counters_file("A,1,exact\nB,100,7"), ','))
+  var rows = csv.rows(counts_file("t,90,A,1,20,19,2.125\nt,90,B,18,3,,"), ',')
   (rows[1][0], rows[2][0]) = (name, name)
   counts = random_layout(edit rng, rows)
   plain = read("t,90,A,1,20,19,2.125\nt,90,B,18,3,,")[0]
@@ -111,7 +107,7 @@ test "a file's layout doesn't change what's read from it" (seed: u64) {
 }
 
 test "in any layout, a needed column that's repeated or missing is refused" (seed: u64) {
-  var rng = random.new(seed), names = csv.rows(header, ',')[0]
+  var rng = random.new(seed), names = csv.rows(counts_header, ',')[0]
   name = names.remove(rng.below(names.size))
   missing = random_layout(edit rng, [names])
   repeated = random_layout(edit rng, [names + [name, name]])
@@ -120,7 +116,7 @@ test "in any layout, a needed column that's repeated or missing is refused" (see
 }
 
 test "a heading can't span lines" {
-  wrapped = header.replace("head_count", "\"head_count\n\"")
+  wrapped = counts_file("").replace("head_count", "\"head_count\n\"")
   expect read_trips(wrapped, piers()) fails csv.ParseError { line: 1, kind: :unclosed_quote }
 }
 
@@ -152,7 +148,7 @@ const two_trips = "t,9,A,0,1,1,1.5\nt,9,B,1,0,,\nu,9,B,0,1,,2\nu,9,A,0,1,,2\nu,9
 
 test "whatever the notes, each line is one stop, or the first stray quote is named" (seed: u64) {
   var rng = random.new(seed)
-  lines = with_notes(edit rng, "{header}{two_trips}".lines())
+  lines = with_notes(edit rng, counts_file(two_trips).lines())
   counts = lines.join(["\n", "\r\n"][rng.below(2)])
   if first_odd_quote(lines) is some(stray) {
     expect read_trips(counts, piers()) fails csv.ParseError { line, .. } and line == stray
@@ -163,7 +159,7 @@ test "whatever the notes, each line is one stop, or the first stray quote is nam
 
 test "whatever the notes, each line is one pier, or the first stray quote is named" (seed: u64) {
   var rng = random.new(seed)
-  plain = "{counters_header}A,1,2\nB,3,4\nC,5,6"
+  plain = counters_file("A,1,2\nB,3,4\nC,5,6")
   lines = with_notes(edit rng, plain.lines())
   counters = lines.join(["\n", "\r\n"][rng.below(2)])
   if first_odd_quote(lines) is some(stray) {
@@ -194,8 +190,8 @@ fn with_blank_rows(edit rng: random.Rng, file: Str) -> Text {
 
 test "blank rows don't change what's read from either file" (seed: u64) {
   var rng = random.new(seed)
-  counters = with_blank_rows(edit rng, "{counters_header}A,1,exact\nB,100,7")
-  counts = with_blank_rows(edit rng, "{header}{two_trips}")
+  counters = with_blank_rows(edit rng, counters_file("A,1,exact\nB,100,7"))
+  counts = with_blank_rows(edit rng, counts_file(two_trips))
   expect read_trips(counts, read_counters(counters)) == read(two_trips)
 }
 
@@ -205,8 +201,8 @@ const faint_cells: List<Text> = ["0", `","`, `" , "`, `""""`, `"`, `"" ""`, "\u{
 test "a row with text in any cell isn't skipped, and blank rows count as lines" (seed: u64) {
   var rng = random.new(seed), cells = blank_row(edit rng)
   cells[rng.below(cells.size)] = faint_cells[rng.below(faint_cells.size)]
-  before = with_blank_rows(edit rng, "{header}{two_trips}")
-  reason = file_refusal("{before}\n{cells.join(",")}")
+  before = with_blank_rows(edit rng, counts_file(two_trips))
+  reason = why_refused("{before}\n{cells.join(",")}")
   expect reason.contains("on line {before.count("\n") + 2}")
 }
 
@@ -220,7 +216,7 @@ const spellings: List<List<List<Text>>> = [
 ]
 
 test "a row is another stop only if a value differs from the row before" (seed: u64) {
-  var rng = random.new(seed), counts = "note,{header}", first_repeat: Int? = none
+  var rng = random.new(seed), counts = "note,{counts_header}\n", first_repeat: Int? = none
   var values = spellings.map(_ => rng.below(2))
   for at in 0..4 {
     is_repeat = at > 0 and rng.below(5) == 0
@@ -242,7 +238,7 @@ test "a row is another stop only if a value differs from the row before" (seed: 
 }
 
 test "a file that's cut off inside its last number is taken as whole" {
-  expect read_counters("{counters_header}A,100,1")["A"].on_reliability == :weighted(1)
+  expect read_counters(counters_file("A,100,1"))["A"].on_reliability == :weighted(1)
 }
 
 test "rows that don't make a trip are refused" {
@@ -265,7 +261,9 @@ test "names that differ in case are different names" {
   rows = ["T", "t"].map(name => "{name},9,A,0,1,,1\n{name},9,B,1,0,,\n").join("")
   expect read(rows).map(trip => trip.name) == ["T", "t"]
   expect read("t,9,a,0,1,,1\nt,9,B,1,0,,\n") fails Invalid { line: 2, problem: :unknown_pier }
-  expect read_trips(header.replace("pier", "Pier"), piers()) fails MissingColumn { name: "pier" }
+  expect read_trips(counts_file("").replace("pier", "Pier"), piers()) fails MissingColumn {
+    name: "pier",
+  }
 }
 
 test "the ends of each range are accepted" {
@@ -297,12 +295,12 @@ test "a cell that's out of range is refused" {
   )
 
   // The trip is otherwise whole, so only that cell can be the reason.
-  reason = refusal("{row}\nt,9,B,1,0,,")
+  reason = why_refused(counts_file("{row}\nt,9,B,1,0,,"))
   expect reason.starts_with("{column}: ") and reason.ends_with("on line 2")
 }
 
 test "a misspelled column can't drop the head counts" {
-  expect read_trips(header.replace("head_count", "heads"), piers()) fails MissingColumn {
+  expect read_trips(counts_file("").replace("head_count", "heads"), piers()) fails MissingColumn {
     name: "head_count",
   }
 
@@ -310,17 +308,20 @@ test "a misspelled column can't drop the head counts" {
 }
 
 test "nor can a second column of the same name, or a row that's short of cells" {
-  expect read_trips("{each("", " ")}head_count,{header}", piers()) fails csv.ParseError { .. }
+  expect read_trips("{each("", " ")}head_count,{counts_header}\n", piers()) fails csv.ParseError {
+    ..,
+  }
+
   expect read("t,9,A,0,1,,1\nt,9,B,1,0\n") fails csv.ParseError { .. }
 }
 
 test "a pier has one pair of counters, each with a reliability" {
-  expect read_counters("{counters_header}A,1,1\nA,2,2") fails Invalid {
+  expect read_counters(counters_file("A,1,1\nA,2,2")) fails Invalid {
     line: 3,
     problem: :repeated_pier,
   }
 
-  expect read_counters("{counters_header}A,1,{each("0", "101", "0.5", "")}") fails csv.RecordError {
+  expect read_counters(counters_file("A,1,{each("0", "101", "0.5", "")}")) fails csv.RecordError {
     line: 2,
     ..,
   }
@@ -329,5 +330,5 @@ test "a pier has one pair of counters, each with a reliability" {
 test "damaged counts are read or refused, and never panic" (position: u16, byte: u8) {
   var rows = copy "t,9,A,0,1,1,1.5\nt,9,B,1,0,,\nu,9,B,0,1,,2\nu,9,A,1,0,,\n".bytes
   rows[Int(position) % rows.size] = byte
-  _ = refusal(rows.utf8_lossy())
+  _ = why_refused(counts_file(rows.utf8_lossy()))
 }

@@ -1,6 +1,7 @@
 // Whole runs of the program on trips that need a large correction.
 import server/scenarios { CommandResult }
-import ./runs { corrected_header, equal_counters, run_on }
+import ./runs { equal_counters, run_on }
+import ./samples { corrected_header }
 
 test "a full boat isn't emptied without a warning" with scenarios {
   rows = """

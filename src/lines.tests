@@ -1,15 +1,16 @@
 // Whole runs of the program on files whose lines could be lost or misread.
 import server/scenarios { CommandResult }
-import ./runs { corrected_header, counters_header, equal_counters, header, run_on_files }
+import ./runs { equal_counters, run_on_files }
+import ./samples { corrected_header, counters_file, counters_header, counts_header }
 
-const counters: Text = "{counters_header}\n{equal_counters}"
+const counters: Text = counters_file(equal_counters)
 
 // Runs each command in turn, on rows that have a column of notes.
 fn run_with_notes(rows: Str) -> CommandResult {
-  run_on_files(each("correct", "compare"), "{header},note\n{rows}\n", counters)
+  run_on_files(each("correct", "compare"), "{counts_header},note\n{rows}\n", counters)
 }
 
-fn refusal(reason: Str) -> CommandResult {
+fn refused(reason: Str) -> CommandResult {
   CommandResult { exit_code: 2, stderr: "ferry: {reason}\n" }
 }
 
@@ -21,7 +22,7 @@ test "ditto marks can't hide a trip" with scenarios {
     0800,100,Isle,140,0,,,"
     """
 
-  expect run_with_notes(rows) == refusal("counts: a quote isn't closed, on line 3")
+  expect run_with_notes(rows) == refused("counts: a quote isn't closed, on line 3")
 }
 
 test "quotes in two notes can't hide a stop" with scenarios {
@@ -31,14 +32,14 @@ test "quotes in two notes can't hide a stop" with scenarios {
     0700,100,Isle,140,0,,,
     """
 
-  expect run_with_notes(rows) == refusal("counts: a quote isn't closed, on line 2")
+  expect run_with_notes(rows) == refused("counts: a quote isn't closed, on line 2")
 }
 
 test "nor can they hide a pier's counters" with scenarios {
-  counts = "{header}\n0700,100,Town,0,40,,2\n0700,100,Isle,40,0,,\n"
+  counts = "{counts_header}\n0700,100,Town,0,40,,2\n0700,100,Isle,40,0,,\n"
   noted = "{counters_header},note\nTown,1,1,\"new\nQuay,1,1,gate 36\"\nIsle,1,1,\n"
   expect run_on_files(each("correct", "compare"), counts, noted)
-    == refusal("counters: a quote isn't closed, on line 2")
+    == refused("counters: a quote isn't closed, on line 2")
 }
 
 test "a row that's in twice doesn't become another stop" with scenarios {
@@ -50,7 +51,7 @@ test "a row that's in twice doesn't become another stop" with scenarios {
     0700,100,Isle,30,0,,,
     """
 
-  expect run_with_notes(rows) == refusal("counts: line 5: this row is the same as the one before")
+  expect run_with_notes(rows) == refused("counts: line 5: this row is the same as the one before")
 }
 
 test "a cruise may call at one pier again and again, and quotes may be in a note" with scenarios {
@@ -70,12 +71,13 @@ test "a cruise may call at one pier again and again, and quotes may be in a note
 
     """
 
-  counts = "{header},note\n{rows.join("\n")}\n"
+  counts = "{counts_header},note\n{rows.join("\n")}\n"
   expect run_on_files("correct", counts, counters) == CommandResult { stdout }
 }
 
 test "a spreadsheet's empty rows are skipped, anywhere in either file" with scenarios {
-  counts = ",,,,,,\n{header}\n0700,100,Town,0,42,,2\n , \t,\n0700,100,Isle,40,0,,\n  \n,,,,,,\n"
+  counts =
+    ",,,,,,\n{counts_header}\n0700,100,Town,0,42,,2\n , \t,\n0700,100,Isle,40,0,,\n  \n,,,,,,\n"
   stdout = "{corrected_header}\n0700,100,Town,0,41,,2,41,0,-1,41\n0700,100,Isle,41,0,,,0,1,0,0\n"
   expect run_on_files("correct", counts, "{counters},,\n") == CommandResult { stdout }
 }
@@ -88,5 +90,5 @@ test "a row with only a note isn't empty, and an empty one has a line number" wi
     ,,,,,,,0800 not counted
     """
 
-  expect run_with_notes(rows) == refusal("counts: trip: can't be blank, on line 5")
+  expect run_with_notes(rows) == refused("counts: trip: can't be blank, on line 5")
 }

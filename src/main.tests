@@ -4,27 +4,9 @@ import random
 import server/scenarios { CommandResult, run_command, start_command, write_file }
 import ./expected
 import ./older
+import ./runs { mixed_counters, run_on, run_on_files, uneven, with_rows }
+import ./samples { corrected_header }
 import ./trips { Kilometers, Reading, Reliability, Stop }
-
-const counters = """
-  pier,off_reliability,on_reliability
-  A,1,2
-  B,1,1
-  C,2,1
-  Gate,exact,exact
-  """
-
-const header = "trip,capacity,pier,off,on,head_count,km_to_next"
-const corrected_header = "{header},load,off_change,on_change,highest_load"
-
-// Runs a test's commands on a machine that has the files `counters` and `counts`.
-fn with_counts(rows: Str, scene: fn()) {
-  counts = "{header}\n{rows}"
-  scenarios.run(main, autostart: false, files: [("counters", counters), ("counts", counts)], scene)
-}
-
-// 12 more got on than off, and the counters at B are half as reliable as the others.
-const uneven = "t,80,A,0,50,,1.5\nt,80,B,10,30,,2\nt,80,C,58,0,,\n"
 
 test "correct prints each stop's counts, load and changes" with scenarios {
   expected = """
@@ -35,9 +17,7 @@ test "correct prints each stop's counts, load and changes" with scenarios {
 
     """
 
-  with_counts(uneven, () => {
-    expect run_command("correct counts counters") == CommandResult { stdout: expected }
-  })
+  expect run_on("correct", uneven, mixed_counters) == CommandResult { stdout: expected }
 }
 
 test "correcting the output again changes nothing" with scenarios {
@@ -49,7 +29,7 @@ test "correcting the output again changes nothing" with scenarios {
 
     """
 
-  with_counts(rows, () => {
+  with_rows(rows, mixed_counters, () => {
     write_file("again", run_command("correct counts counters").stdout)
     expect run_command("correct again counters") == CommandResult { stdout: expected }
   })
@@ -75,21 +55,17 @@ test "contradictory trips are explained and left out, and the rest are corrected
 
     """
 
-  with_counts(rows, () => {
-    expect run_command("correct counts counters") == CommandResult { exit_code: 1, stdout, stderr }
-  })
+  expect run_on("correct", rows, mixed_counters) == CommandResult { exit_code: 1, stdout, stderr }
 }
 
 test "a name can't add lines or colors to a warning" with scenarios {
   name = "\"a\r\u{1b}[31m\""
   stderr = "ferry: trip a\\x0d\\x1b[31m is contradictory: a head count leaves 1 aboard after the last pier\n"
-  with_counts("{name},9,A,0,5,,1\n{name},9,B,4,0,1,", () => {
-    expect run_command("correct counts counters").stderr == stderr
-  })
+  expect run_on("correct", "{name},9,A,0,5,,1\n{name},9,B,4,0,1,", mixed_counters).stderr == stderr
 }
 
 test "bad input names its file, and nothing is printed" with scenarios {
-  with_counts("{uneven}u,9,A,0,1,,1\nu,9,Z,1,0,,\n", () => {
+  with_rows("{uneven}\nu,9,A,0,1,,1\nu,9,Z,1,0,,", mixed_counters, () => {
     expect run_command("correct counts counters") == CommandResult {
       exit_code: 2,
       stderr: "ferry: counts: line 6: this pier isn't in the file of counters\n",
@@ -107,7 +83,7 @@ test "bad input names its file, and nothing is printed" with scenarios {
 }
 
 test "output that's lost is a failure" with scenarios {
-  with_counts(uneven, () => {
+  with_rows(uneven, mixed_counters, () => {
     process = start_command("{each("correct", "compare")} counts counters")
     process.close_output()
     expect process.wait_for_exit(1m) == 3
@@ -119,17 +95,14 @@ const example_counters: [u8] = embed "../example/counters.csv"
 const example_report: [u8] = embed "../example/comparison.txt"
 
 test "compare prints the example's report" with scenarios {
-  files: List<(Str, [u8])> = [("counts", example_counts), ("counters", example_counters)]
   stderr = "ferry: trip 0715 needed a large correction: 40 in all, with a capacity of 120\n"
-  scenarios.run(main, autostart: false, files: files, () => {
-    expect run_command("compare counts counters")
-      == CommandResult { exit_code: 1, stdout: example_report.utf8_lossy(), stderr }
-  })
+  expect run_on_files("compare", example_counts.utf8_lossy(), example_counters.utf8_lossy())
+    == CommandResult { exit_code: 1, stdout: example_report.utf8_lossy(), stderr }
 }
 
 test "--crowded-at moves the threshold" with scenarios {
   // The busiest crossing has 70 of 80 in the older version, and 60 in the newer.
-  with_counts(uneven, () => {
+  with_rows(uneven, mixed_counters, () => {
     usual = run_command("compare counts counters")
     expect usual.exit_code == 0
     expect usual.stdout.contains("80%): 1\n  t  crowded (70 of 80)  ->  comfortable (60 of 80)\n")
@@ -141,16 +114,13 @@ test "--crowded-at moves the threshold" with scenarios {
 }
 
 test "a file with no trips has an empty summary" with scenarios {
-  with_counts("", () => {
-    outcome = run_command("compare counts counters")
-    expect outcome.exit_code == 0 and outcome.stdout.starts_with("Totals for 0 balanced trips\n")
-  })
+  outcome = run_on("compare", "", mixed_counters)
+  expect outcome.exit_code == 0 and outcome.stdout.starts_with("Totals for 0 balanced trips\n")
 }
 
 test "the older correction is asked once for each trip" with scenarios {
-  with_counts("{uneven}left,9,A,0,5,,1\nleft,9,B,3,0,2,\n", () => {
-    expect run_command("compare counts counters").exit_code == 1
-  })
+  expect run_on("compare", "{uneven}\nleft,9,A,0,5,,1\nleft,9,B,3,0,2,", mixed_counters).exit_code
+    == 1
 
   expect older.LastPier.correct.calls.map(call => call.args.boardings) == [[50, 30, 0], [5, 0]]
 }
@@ -165,30 +135,24 @@ test "if the older correction goes wrong, there's no report" with scenarios {
 
   older.LastPier.correct.answer_next(older.Answer { loads, busiest })
   stderr = "ferry: the older correction failed on trip t: {reason}\n"
-  with_counts(uneven, () => {
-    expect run_command("compare counts counters") == CommandResult { exit_code: 3, stderr }
-  })
+  expect run_on("compare", uneven, mixed_counters) == CommandResult { exit_code: 3, stderr }
 }
 
 test "if the older correction raises an exception, there's no report" with scenarios {
   older.LastPier.correct.answer_next(glue.LibraryError { message: "ValueError: no" })
   stderr = "ferry: the older correction failed on trip t: ValueError: no\n"
-  with_counts(uneven, () => {
-    expect run_command("compare counts counters") == CommandResult { exit_code: 3, stderr }
-  })
+  expect run_on("compare", uneven, mixed_counters) == CommandResult { exit_code: 3, stderr }
 }
 
 test "the lowest load that Python could give is reported, with its change" with scenarios {
   older.LastPier.correct.answer_next(older.Answer { loads: [Int.min_value(), 0], busiest: 1 })
-  with_counts(uneven, () => {
-    expect run_command("compare counts counters").stdout
-      .contains("-9,223,372,036,854,775,808        48  +9,223,372,036,854,775,856\n")
-  })
+  expect run_on("compare", uneven, mixed_counters).stdout
+    .contains("-9,223,372,036,854,775,808        48  +9,223,372,036,854,775,856\n")
 }
 
 test "any loads that Python gives are reported exactly" (first: Int, second: Int) with scenarios {
   older.LastPier.correct.answer_next(older.Answer { loads: [first, second], busiest: 0 })
-  with_counts(uneven, () => {
+  with_rows(uneven, mixed_counters, () => {
     outcome = run_command("compare counts counters")
     expect outcome.exit_code == 0
     for at, (older_load, newer_load) in [(first, 48), (second, 60)] {
@@ -199,7 +163,7 @@ test "any loads that Python gives are reported exactly" (first: Int, second: Int
   })
 }
 
-// These are the piers in `counters`.
+// These are the piers in `mixed_counters`.
 table Pier | label: Str | off: Reliability | on: Reliability {
   a        | "A"        | :weighted(1)     | :weighted(2)
   b        | "B"        | :weighted(1)     | :weighted(1)
@@ -241,8 +205,8 @@ test "both commands print what a plain model does" (seed: u64) with scenarios {
   stderr = counted.map(expected.warning).join("")
   exit_code: u8 = if counted.any(expected.is_contradictory) { 1 } else { 0 }
   rows = expected.counted_rows(counted)
-  with_counts(rows, () => {
-    if expected.refusal(rows) is some(reason) {
+  with_rows(rows, mixed_counters, () => {
+    if expected.repeated_row_message(rows) is some(reason) {
       expect run_command("{each("correct", "compare")} counts counters")
         == CommandResult { exit_code: 2, stderr: reason }
       return

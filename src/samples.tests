@@ -1,7 +1,14 @@
-// Helpers that build trips for the tests.
+// The headers and the trips that the tests share.
 import ./comparison { Comparison, Percent }
 import ./corrections
 import ./trips { Count, Kilometers, Reading, Stop, Trip }
+
+pub const counts_header = "trip,capacity,pier,off,on,head_count,km_to_next"
+pub const corrected_header = "{counts_header},load,off_change,on_change,highest_load"
+pub const counters_header = "pier,off_reliability,on_reliability"
+
+pub fn counts_file(rows: Str) -> Text { "{counts_header}\n{rows}" }
+pub fn counters_file(rows: Str) -> Text { "{counters_header}\n{rows}" }
 
 // Returns a stop for each pair of departures and boardings. All counters are equally reliable.
 pub fn stops_of(counts: [(Count?, Count?)]) -> List<Stop> {

@@ -1,6 +1,7 @@
 // Whole runs of the program on files with counts of 0.
 import server/scenarios { CommandResult }
-import ./runs { corrected_header, equal_counters, run_on }
+import ./runs { equal_counters, run_on }
+import ./samples { corrected_header }
 
 test "a quiet pier stays quiet, whichever way the counters disagree" with scenarios {
   rows = """
