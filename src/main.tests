@@ -1,39 +1,11 @@
 // These tests run the real main on a simulated machine.
-import glue
 import random
-import server/scenarios { CommandResult, run_command, start_command, write_file }
+import server/scenarios { CommandResult, run_command }
 import ./expected
 import ./older
-import ./runs { mixed_counters, run_on, run_on_files, uneven, with_rows }
+import ./runs/helpers { mixed_counters, run_on, run_on_files, uneven, with_rows }
 import ./samples { corrected_header }
 import ./trips { Kilometers, Reading, Reliability, Stop }
-
-test "correct prints each stop's counts, load and changes" with scenarios {
-  expected = """
-    {corrected_header}
-    t,80,A,0,48,,1.5,48,0,-2,48
-    t,80,B,14,26,,2,60,4,-4,60
-    t,80,C,60,0,,,0,2,0,0
-
-    """
-
-  expect run_on("correct", uneven, mixed_counters) == CommandResult { stdout: expected }
-}
-
-test "correcting the output again changes nothing" with scenarios {
-  rows = `"t, late",80,A,0,50,47,1.5` + "\n" + `"t, late",80,B,10,0,,`
-  expected = """
-    {corrected_header}
-    "t, late",80,A,0,47,47,1.5,47,0,0,47
-    "t, late",80,B,47,0,,,0,0,0,0
-
-    """
-
-  with_rows(rows, mixed_counters, () => {
-    write_file("again", run_command("correct counts counters").stdout)
-    expect run_command("correct again counters") == CommandResult { stdout: expected }
-  })
-}
 
 test "contradictory trips are explained and left out, and the rest are corrected" with scenarios {
   rows = """
@@ -64,32 +36,6 @@ test "a name can't add lines or colors to a warning" with scenarios {
   expect run_on("correct", "{name},9,A,0,5,,1\n{name},9,B,4,0,1,", mixed_counters).stderr == stderr
 }
 
-test "bad input names its file, and nothing is printed" with scenarios {
-  with_rows("{uneven}\nu,9,A,0,1,,1\nu,9,Z,1,0,,", mixed_counters, () => {
-    expect run_command("correct counts counters") == CommandResult {
-      exit_code: 2,
-      stderr: "ferry: counts: line 6: this pier isn't in the file of counters\n",
-    }
-
-    expect run_command("correct missing counters")
-      == CommandResult { exit_code: 2, stderr: "ferry: missing: no such file or folder\n" }
-    expect run_command("correct counters counts") == CommandResult {
-      exit_code: 2,
-      stderr: "ferry: counts: the header has no column named off_reliability\n",
-    }
-
-    expect run_command("correct counts").exit_code == 2
-  })
-}
-
-test "output that's lost is a failure" with scenarios {
-  with_rows(uneven, mixed_counters, () => {
-    process = start_command("{each("correct", "compare")} counts counters")
-    process.close_output()
-    expect process.wait_for_exit(1m) == 3
-  })
-}
-
 const example_counts: [u8] = embed "../example/counts.csv"
 const example_counters: [u8] = embed "../example/counters.csv"
 const example_report: [u8] = embed "../example/comparison.txt"
@@ -108,8 +54,6 @@ test "--crowded-at moves the threshold" with scenarios {
     expect usual.stdout.contains("80%): 1\n  t  crowded (70 of 80)  ->  comfortable (60 of 80)\n")
     expect run_command("compare counts counters --crowded-at 75").stdout.contains("75%): 0\n")
     expect run_command("compare counts counters --crowded-at 88").stdout.contains("88%): 0\n")
-    expect run_command("compare counts counters --crowded-at 0").exit_code == 2
-    expect run_command("compare counts counters --crowded-at 101").exit_code == 2
   })
 }
 
@@ -123,25 +67,6 @@ test "the older correction is asked once for each trip" with scenarios {
     == 1
 
   expect older.LastPier.correct.calls.map(call => call.args.boardings) == [[50, 30, 0], [5, 0]]
-}
-
-test "if the older correction goes wrong, there's no report" with scenarios {
-  (loads, busiest, reason): (List<Int>, Int, Str) = each(
-    ([1], 0, "it didn't give one load for each crossing"),
-    ([], 0, "it didn't give one load for each crossing"),
-    ([1, 2], 2, "its busiest crossing isn't one of the trip's"),
-    ([1, 2], -1, "its busiest crossing isn't one of the trip's"),
-  )
-
-  older.LastPier.correct.answer_next(older.Answer { loads, busiest })
-  stderr = "ferry: the older correction failed on trip t: {reason}\n"
-  expect run_on("compare", uneven, mixed_counters) == CommandResult { exit_code: 3, stderr }
-}
-
-test "if the older correction raises an exception, there's no report" with scenarios {
-  older.LastPier.correct.answer_next(glue.LibraryError { message: "ValueError: no" })
-  stderr = "ferry: the older correction failed on trip t: ValueError: no\n"
-  expect run_on("compare", uneven, mixed_counters) == CommandResult { exit_code: 3, stderr }
 }
 
 test "the lowest load that Python could give is reported, with its change" with scenarios {

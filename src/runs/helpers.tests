@@ -1,7 +1,7 @@
 // Helpers that run the real main on a simulated machine.
 import server/scenarios { CommandResult, run_command }
-import ./main
-import ./samples { counters_file, counts_file }
+import /src/main
+import /src/samples { counters_file, counts_file }
 
 pub const equal_counters = "Town,1,1\nQuay,1,1\nHolm,1,1\nIsle,1,1\n"
 pub const mixed_counters = "A,1,2\nB,1,1\nC,2,1\nGate,exact,exact"

@@ -1,7 +1,7 @@
 // Whole runs of the program on files with counts of 0.
 import server/scenarios { CommandResult }
-import ./runs { equal_counters, run_on }
-import ./samples { corrected_header }
+import /src/samples { corrected_header }
+import ./helpers { equal_counters, run_on }
 
 test "a quiet pier stays quiet, whichever way the counters disagree" with scenarios {
   rows = """

@@ -1,7 +1,7 @@
 // Whole runs of the program on files with missing counts.
 import server/scenarios { CommandResult }
-import ./runs { equal_counters, run_on }
-import ./samples { corrected_header }
+import /src/samples { corrected_header }
+import ./helpers { equal_counters, run_on }
 
 test "a filled count has no change, and other trips are corrected as usual" with scenarios {
   rows = """
@@ -145,12 +145,6 @@ test "an exact counter's blank is filled, but a trip with blanks can be contradi
     + " Town to the head count of 25 at Quay\n"
   piers = "Town,1,exact\nQuay,exact,exact\nHolm,1,1\nIsle,1,1\n"
   expect run_on("correct", rows, piers) == CommandResult { exit_code: 1, stdout, stderr }
-}
-
-test "a count that's neither a number nor blank is still refused" with scenarios {
-  outcome = run_on("correct", "0700,100,Town,,40,,2\n0700,100,Isle,?,,,", equal_counters)
-  expect outcome.exit_code == 2 and outcome.stdout == ""
-  expect outcome.stderr.starts_with("ferry: counts: off: ")
 }
 
 test "compare shows each uncertain load as a range, and lists its trip" with scenarios {

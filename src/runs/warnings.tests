@@ -1,7 +1,7 @@
 // Whole runs of the program on trips that need a large correction.
 import server/scenarios { CommandResult }
-import ./runs { equal_counters, run_on }
-import ./samples { corrected_header }
+import /src/samples { corrected_header }
+import ./helpers { equal_counters, run_on }
 
 test "a full boat isn't emptied without a warning" with scenarios {
   rows = """

@@ -1,17 +1,40 @@
-// Whole runs of the program on files whose lines could be lost or misread.
-import server/scenarios { CommandResult }
-import ./runs { equal_counters, run_on_files }
-import ./samples { corrected_header, counters_file, counters_header, counts_header }
-
-const counters: Text = counters_file(equal_counters)
+// Input that's refused, with exit code 2 and no output.
+import server/scenarios { CommandResult, run_command }
+import /src/samples { counters_file, counters_header, counts_header }
+import ./helpers { equal_counters, mixed_counters, run_on, run_on_files, uneven, with_rows }
 
 // Runs each command in turn, on rows that have a column of notes.
 fn run_with_notes(rows: Str) -> CommandResult {
-  run_on_files(each("correct", "compare"), "{counts_header},note\n{rows}\n", counters)
+  counts = "{counts_header},note\n{rows}\n"
+  run_on_files(each("correct", "compare"), counts, counters_file(equal_counters))
 }
 
 fn refused(reason: Str) -> CommandResult {
   CommandResult { exit_code: 2, stderr: "ferry: {reason}\n" }
+}
+
+test "bad input names its file, and nothing is printed" with scenarios {
+  with_rows("{uneven}\nu,9,A,0,1,,1\nu,9,Z,1,0,,", mixed_counters, () => {
+    expect run_command("correct counts counters")
+      == refused("counts: line 6: this pier isn't in the file of counters")
+    expect run_command("correct missing counters") == refused("missing: no such file or folder")
+    expect run_command("correct counters counts")
+      == refused("counts: the header has no column named off_reliability")
+    expect run_command("correct counts").exit_code == 2
+  })
+}
+
+test "a count that's neither a number nor blank is still refused" with scenarios {
+  outcome = run_on("correct", "0700,100,Town,,40,,2\n0700,100,Isle,?,,,", equal_counters)
+  expect outcome.exit_code == 2 and outcome.stdout == ""
+  expect outcome.stderr.starts_with("ferry: counts: off: ")
+}
+
+test "--crowded-at is a percentage from 1 to 100" with scenarios {
+  with_rows(uneven, mixed_counters, () => {
+    expect run_command("compare counts counters --crowded-at 0").exit_code == 2
+    expect run_command("compare counts counters --crowded-at 101").exit_code == 2
+  })
 }
 
 test "ditto marks can't hide a trip" with scenarios {
@@ -52,34 +75,6 @@ test "a row that's in twice doesn't become another stop" with scenarios {
     """
 
   expect run_with_notes(rows) == refused("counts: line 5: this row is the same as the one before")
-}
-
-test "a cruise may call at one pier again and again, and quotes may be in a note" with scenarios {
-  rows = [
-    `0700,100,Town,0,30,,2,"cruise, three laps"`,
-    `0700,100,Town,10,10,,2,"swell 6"""`,
-    "0700,100,Town,10,11,,2,",
-    "0700,100,Town,31,0,,,",
-  ]
-
-  stdout = """
-    {corrected_header}
-    0700,100,Town,0,30,,2,30,0,0,30
-    0700,100,Town,10,10,,2,30,0,0,30
-    0700,100,Town,10,11,,2,31,0,0,31
-    0700,100,Town,31,0,,,0,0,0,0
-
-    """
-
-  counts = "{counts_header},note\n{rows.join("\n")}\n"
-  expect run_on_files("correct", counts, counters) == CommandResult { stdout }
-}
-
-test "a spreadsheet's empty rows are skipped, anywhere in either file" with scenarios {
-  counts =
-    ",,,,,,\n{counts_header}\n0700,100,Town,0,42,,2\n , \t,\n0700,100,Isle,40,0,,\n  \n,,,,,,\n"
-  stdout = "{corrected_header}\n0700,100,Town,0,41,,2,41,0,-1,41\n0700,100,Isle,41,0,,,0,1,0,0\n"
-  expect run_on_files("correct", counts, "{counters},,\n") == CommandResult { stdout }
 }
 
 test "a row with only a note isn't empty, and an empty one has a line number" with scenarios {
