@@ -1,4 +1,4 @@
-// Whole runs of the program on files with missing counts.
+// What `correct` prints for trips with missing counts.
 import server/scenarios { CommandResult }
 import /src/samples { corrected_header }
 import ./helpers { equal_counters, run_on }
@@ -145,107 +145,4 @@ test "an exact counter's blank is filled, but a trip with blanks can be contradi
     + " Town to the head count of 25 at Quay\n"
   piers = "Town,1,exact\nQuay,exact,exact\nHolm,1,1\nIsle,1,1\n"
   expect run_on("correct", rows, piers) == CommandResult { exit_code: 1, stdout, stderr }
-}
-
-test "compare shows each uncertain load as a range, and lists its trip" with scenarios {
-  rows = """
-    0800,100,Town,0,40,,2
-    0800,100,Quay,10,,,3.5
-    0800,100,Isle,85,0,,
-    0900,100,Town,0,30,,2
-    0900,100,Quay,0,,,3.5
-    0900,100,Holm,40,,,1
-    0900,100,Isle,50,0,,
-    1000,100,Town,0,20,,2
-    1000,100,Quay,5,,,3.5
-    1000,100,Holm,,10,,1
-    1000,100,Isle,40,0,,
-    """
-
-  stdout = """
-    Trip 0800, capacity 100
-      Crossing      km  Old load  New load  Change  Head count
-      Town - Quay    2        40        40       0
-      Quay - Isle  3.5        30        85     +55
-      Old:  busiest Town - Quay with 40, comfortable, 185 passenger-km
-      New:  busiest Quay - Isle with 85, crowded, 377.5 passenger-km
-
-    Trip 0900, capacity 100
-      Crossing      km  Old load  New load  Change  Head count
-      Town - Quay    2        30        30       0
-      Quay - Holm  3.5        30     40-90     +10
-      Holm - Isle    1       -10        50     +60
-      Old:  busiest Town - Quay with 30, comfortable, 155 passenger-km
-      New:  busiest Holm - Isle with 50, comfortable, 250 passenger-km
-
-    Trip 1000, capacity 100
-      Crossing      km  Old load  New load  Change  Head count
-      Town - Quay    2        20        20       0
-      Quay - Holm  3.5        15       30+     +15
-      Holm - Isle    1        25        40     +15
-      Old:  busiest Holm - Isle with 25, comfortable, 117.5 passenger-km
-      New:  busiest Holm - Isle with 40, comfortable, 185 passenger-km
-
-    Totals for 3 balanced trips
-      Old passenger-km                    457.5
-      New passenger-km                    812.5
-      Trips whose busiest crossing moves      2
-      Trips with a negative old load          1
-
-    Trips whose crowding status changes (crowded from 80%): 1
-      0800  comfortable (40 of 100)  ->  crowded (85 of 100)
-
-    Trips with uncertain loads: 2
-      0900  comfortable (50 of 100)  to  crowded (90 of 100)
-      1000  comfortable (40 of 100)  to  over capacity (unlimited)
-
-    Contradictory trips: 0
-
-    """
-
-  expect run_on("compare", rows, equal_counters) == CommandResult { stdout }
-}
-
-test "a range has commas, and the status can change with the lowest loads" with scenarios {
-  rows = """
-    0800,2000,Town,0,1500,,2
-    0800,2000,Quay,,200,,3.5
-    0800,2000,Isle,,0,,
-    0830,100,Town,0,40,,2
-    0830,100,Quay,10,5,,3.5
-    0830,100,Isle,35,0,,
-    """
-
-  stdout = """
-    Trip 0800, capacity 2,000
-      Crossing      km  Old load   New load  Change  Head count
-      Town - Quay    2     1,500      1,500       0
-      Quay - Isle  3.5     1,700  200-1,700  -1,500
-      Old:  busiest Quay - Isle with 1,700, crowded, 8,950 passenger-km
-      New:  busiest Town - Quay with 1,500, comfortable, 3,700 passenger-km
-
-    Trip 0830, capacity 100
-      Crossing      km  Old load  New load  Change  Head count
-      Town - Quay    2        40        40       0
-      Quay - Isle  3.5        35        35       0
-      Old:  busiest Town - Quay with 40, comfortable, 202.5 passenger-km
-      New:  busiest Town - Quay with 40, comfortable, 202.5 passenger-km
-
-    Totals for 2 balanced trips
-      Old passenger-km                    9,152.5
-      New passenger-km                    3,902.5
-      Trips whose busiest crossing moves        1
-      Trips with a negative old load            0
-
-    Trips whose crowding status changes (crowded from 80%): 1
-      0800  crowded (1,700 of 2,000)  ->  comfortable (1,500 of 2,000)
-
-    Trips with uncertain loads: 1
-      0800  comfortable (1,500 of 2,000)  to  crowded (1,700 of 2,000)
-
-    Contradictory trips: 0
-
-    """
-
-  expect run_on("compare", rows, equal_counters) == CommandResult { stdout }
 }

@@ -1,4 +1,4 @@
-// Whole runs of the program on files with counts of 0.
+// What `correct` prints for trips with counts of 0.
 import server/scenarios { CommandResult }
 import /src/samples { corrected_header }
 import ./helpers { equal_counters, run_on }
@@ -145,50 +145,6 @@ test "a blank isn't a 0, and is filled from the corrected counts" with scenarios
     """
 
   expect run_on("correct", rows, equal_counters) == CommandResult { stdout }
-}
-
-test "compare's new version leaves zeros alone" with scenarios {
-  rows = """
-    0700,100,Town,0,84,,2
-    0700,100,Quay,0,0,,3.5
-    0700,100,Isle,72,0,,
-    0730,100,Town,0,74,,2
-    0730,100,Quay,0,0,,3.5
-    0730,100,Isle,86,0,,
-    """
-
-  stdout = """
-    Trip 0700, capacity 100
-      Crossing      km  Old load  New load  Change  Head count
-      Town - Quay    2        84        78      -6
-      Quay - Isle  3.5        84        78      -6
-      Old:  busiest Town - Quay with 84, crowded, 462 passenger-km
-      New:  busiest Town - Quay with 78, comfortable, 429 passenger-km
-
-    Trip 0730, capacity 100
-      Crossing      km  Old load  New load  Change  Head count
-      Town - Quay    2        74        80      +6
-      Quay - Isle  3.5        74        80      +6
-      Old:  busiest Town - Quay with 74, comfortable, 407 passenger-km
-      New:  busiest Town - Quay with 80, crowded, 440 passenger-km
-
-    Totals for 2 balanced trips
-      Old passenger-km                    869
-      New passenger-km                    869
-      Trips whose busiest crossing moves    0
-      Trips with a negative old load        0
-
-    Trips whose crowding status changes (crowded from 80%): 2
-      0700  crowded (84 of 100)      ->  comfortable (78 of 100)
-      0730  comfortable (74 of 100)  ->  crowded (80 of 100)
-
-    Trips with uncertain loads: 0
-
-    Contradictory trips: 0
-
-    """
-
-  expect run_on("compare", rows, equal_counters) == CommandResult { stdout }
 }
 
 test "a trip that needs a 0 raised isn't contradictory, unless that 0 is exact" with scenarios {

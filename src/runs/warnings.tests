@@ -1,7 +1,7 @@
-// Whole runs of the program on trips that need a large correction.
+// The warnings of large corrections and of contradictory trips.
 import server/scenarios { CommandResult }
 import /src/samples { corrected_header }
-import ./helpers { equal_counters, run_on }
+import ./helpers { equal_counters, mixed_counters, run_on }
 
 test "a full boat isn't emptied without a warning" with scenarios {
   rows = """
@@ -79,4 +79,33 @@ test "the warning escapes the trip's name, and its numbers have no commas" with 
   rows = "{name},2000,Town,0,1400,,2\n{name},2000,Isle,0,0,,"
   expect run_on(each("correct", "compare"), rows, equal_counters).stderr
     == "ferry: trip a\\x0d\\x1b[31m needed a large correction: 1400 in all, with a capacity of 2000\n"
+}
+
+test "contradictory trips are explained and left out, and the rest are corrected" with scenarios {
+  rows = """
+    gate,9,Gate,0,5,6,1
+    gate,9,A,5,0,,
+    fine,9,A,0,5,,1
+    fine,9,B,5,0,,
+    left,9,A,0,5,,1
+    left,9,B,3,0,2,
+    short,9,A,0,5,4,1
+    short,9,Gate,5,0,,
+    """
+
+  stdout = "{corrected_header}\nfine,9,A,0,5,,1,5,0,0,5\nfine,9,B,5,0,,,0,0,0,0\n"
+  stderr = """
+    ferry: trip gate is contradictory: the exact counts can't lead from an empty boat at Gate to the head count of 6 at Gate
+    ferry: trip left is contradictory: a head count leaves 2 aboard after the last pier
+    ferry: trip short is contradictory: the exact counts can't lead from the head count of 4 at A to an empty boat at Gate
+
+    """
+
+  expect run_on("correct", rows, mixed_counters) == CommandResult { exit_code: 1, stdout, stderr }
+}
+
+test "a name can't add lines or colors to a warning" with scenarios {
+  name = "\"a\r\u{1b}[31m\""
+  stderr = "ferry: trip a\\x0d\\x1b[31m is contradictory: a head count leaves 1 aboard after the last pier\n"
+  expect run_on("correct", "{name},9,A,0,5,,1\n{name},9,B,4,0,1,", mixed_counters).stderr == stderr
 }
