@@ -201,3 +201,52 @@ test "any loads that Python gives are reported exactly" (first: Int, second: Int
     }
   })
 }
+
+test "a status can change either way, at the threshold or at the capacity" with scenarios {
+  rows = """
+    0700,100,Town,0,92,,1.25
+    0700,100,Isle,86,0,,
+    0800,100,Town,0,102,,1.25
+    0800,100,Isle,98,0,,
+    0900,100,Town,0,88,,1.25
+    0900,100,Isle,92,0,,
+    """
+
+  stdout = """
+    Trip 0700, capacity 100
+      Crossing       km  Old load  New load  Change  Head count
+      Town - Isle  1.25        92        89      -3
+      Old:  busiest Town - Isle with 92, crowded, 115 passenger-km
+      New:  busiest Town - Isle with 89, comfortable, 111.25 passenger-km
+
+    Trip 0800, capacity 100
+      Crossing       km  Old load  New load  Change  Head count
+      Town - Isle  1.25       102       100      -2
+      Old:  busiest Town - Isle with 102, over capacity, 127.5 passenger-km
+      New:  busiest Town - Isle with 100, crowded, 125 passenger-km
+
+    Trip 0900, capacity 100
+      Crossing       km  Old load  New load  Change  Head count
+      Town - Isle  1.25        88        90      +2
+      Old:  busiest Town - Isle with 88, comfortable, 110 passenger-km
+      New:  busiest Town - Isle with 90, crowded, 112.5 passenger-km
+
+    Totals for 3 balanced trips
+      Old passenger-km                     352.5
+      New passenger-km                    348.75
+      Trips whose busiest crossing moves       0
+      Trips with a negative old load           0
+
+    Trips whose crowding status changes (crowded from 90%): 3
+      0700  crowded (92 of 100)         ->  comfortable (89 of 100)
+      0800  over capacity (102 of 100)  ->  crowded (100 of 100)
+      0900  comfortable (88 of 100)     ->  crowded (90 of 100)
+
+    Trips with uncertain loads: 0
+
+    Contradictory trips: 0
+
+    """
+
+  expect run_on("compare --crowded-at 90", rows, equal_counters) == CommandResult { stdout }
+}

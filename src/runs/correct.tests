@@ -58,3 +58,39 @@ test "a spreadsheet's empty rows are skipped, anywhere in either file" with scen
   expect run_on_files("correct", counts, counters_file("{equal_counters},,\n"))
     == CommandResult { stdout }
 }
+
+test "a count above 1,000,000 is printed, but can't be read again" with scenarios {
+  rows = """
+    0700,1000000,Town,0,1000000,,40000
+    0700,1000000,Quay,0,1000000,,0.001
+    0700,1000000,Isle,,0,,
+    """
+
+  stdout = """
+    {corrected_header}
+    0700,1000000,Town,0,1000000,,40000,1000000,0,0,1000000
+    0700,1000000,Quay,0,1000000,,0.001,2000000,0,0,2000000
+    0700,1000000,Isle,2000000,0,,,0,,0,0
+
+    """
+
+  expect run_on("correct", rows, equal_counters) == CommandResult { stdout }
+
+  again = run_on_files("correct", stdout, counters_file(equal_counters))
+  expect again.exit_code == 2 and again.stdout == "" and again.stderr.contains("line 4")
+}
+
+test "columns may be in any order, and a name is quoted again where it has to be" with scenarios {
+  trip = `"the ""late"" one"`
+  counts = "\u{feff}pier,on,off,trip,km_to_next,capacity,head_count\r\n"
+    + " \"Quay, North\" ,12,3,{trip},2.500,60,\r\nIsle,2,10,{trip},,60,0"
+  counters = "on_reliability,pier,off_reliability\r\n1,\"Quay, North\",1\r\n1,Isle,1"
+  stdout = """
+    {corrected_header}
+    {trip},60,"Quay, North",0,11,,2.5,11,-3,-1,11
+    {trip},60,Isle,11,0,0,,0,1,-2,0
+
+    """
+
+  expect run_on_files("correct", counts, counters) == CommandResult { stdout }
+}

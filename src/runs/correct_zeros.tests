@@ -168,3 +168,28 @@ test "a trip that needs a 0 raised isn't contradictory, unless that 0 is exact" 
   piers = "Town,1,1\nQuay,1,1\nHolm,1,exact\nIsle,1,1\n"
   expect run_on("correct", rows, piers) == CommandResult { exit_code: 1, stdout, stderr }
 }
+
+test "zeros that have to be raised share by their reliabilities" with scenarios {
+  rows = """
+    0700,100,Town,0,9,,2
+    0700,100,Quay,0,0,,3.5
+    0700,100,Isle,0,0,,
+    0800,100,Quay,0,0,,2
+    0800,100,Isle,4,0,8,3.5
+    0800,100,Town,8,0,,
+    """
+
+  stdout = """
+    {corrected_header}
+    0700,100,Town,0,9,,2,9,0,0,9
+    0700,100,Quay,6,0,,3.5,3,6,0,3
+    0700,100,Isle,3,0,,,0,3,0,0
+    0800,100,Quay,0,6,,2,6,0,6,6
+    0800,100,Isle,0,2,8,3.5,8,-4,2,8
+    0800,100,Town,8,0,,,0,0,0,0
+
+    """
+
+  piers = "Town,1,exact\nQuay,1,1\nIsle,2,3\n"
+  expect run_on("correct", rows, piers) == CommandResult { stdout }
+}

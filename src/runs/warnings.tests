@@ -109,3 +109,85 @@ test "a name can't add lines or colors to a warning" with scenarios {
   stderr = "ferry: trip a\\x0d\\x1b[31m is contradictory: a head count leaves 1 aboard after the last pier\n"
   expect run_on("correct", "{name},9,A,0,5,,1\n{name},9,B,4,0,1,", mixed_counters).stderr == stderr
 }
+
+test "compare warns of a large correction, but only reports contradictions" with scenarios {
+  rows = """
+    0700,100,Town,0,40,,2
+    0700,100,Isle,37,0,3,
+    0800,100,Town,0,50,,2
+    0800,100,Isle,10,0,,
+    0900,100,Town,0,30,30,2
+    0900,100,Quay,5,10,36,3.5
+    0900,100,Isle,36,0,,
+    """
+
+  stdout = """
+    Trip 0700, capacity 100
+      Crossing     km  Old load  New load  Change  Head count
+      Town - Isle   2        40         ?       ?
+      Old:  busiest Town - Isle with 40, comfortable, 80 passenger-km
+      New:  contradictory, as a head count leaves 3 aboard after the last pier
+
+    Trip 0800, capacity 100
+      Crossing     km  Old load  New load  Change  Head count
+      Town - Isle   2        50        50       0
+      Old:  busiest Town - Isle with 50, comfortable, 100 passenger-km
+      New:  busiest Town - Isle with 50, comfortable, 100 passenger-km
+
+    Trip 0900, capacity 100
+      Crossing      km  Old load  New load  Change  Head count
+      Town - Quay    2        30         ?       ?          30
+      Quay - Isle  3.5        35         ?       ?          36
+      Old:  busiest Quay - Isle with 35, comfortable, 182.5 passenger-km
+      New:  contradictory, as the exact counts can't lead from the head count of 30 at Town to the head count of 36 at Quay
+
+    Totals for 1 balanced trip
+      Old passenger-km                    100
+      New passenger-km                    100
+      Trips whose busiest crossing moves    0
+      Trips with a negative old load        0
+
+    Trips whose crowding status changes (crowded from 80%): 0
+
+    Trips with uncertain loads: 0
+
+    Contradictory trips: 2
+      0700  a head count leaves 3 aboard after the last pier
+      0900  the exact counts can't lead from the head count of 30 at Town to the head count of 36 at Quay
+
+    """
+
+  stderr = "ferry: trip 0800 needed a large correction: 40 in all, with a capacity of 100\n"
+  piers = "Town,1,exact\nQuay,exact,exact\nIsle,1,1\n"
+  expect run_on("compare", rows, piers) == CommandResult { exit_code: 1, stdout, stderr }
+}
+
+test "correct's two kinds of warning are mixed, in the trips' order" with scenarios {
+  rows = """
+    0700,100,Town,0,50,,2
+    0700,100,Isle,10,0,,
+    0800,100,Town,0,30,,2
+    0800,100,Quay,28,0,,
+    0900,100,Town,0,10,,2
+    0900,100,Isle,40,0,,
+    """
+
+  stdout = """
+    {corrected_header}
+    0700,100,Town,0,50,,2,50,0,0,50
+    0700,100,Isle,50,0,,,0,40,0,0
+    0900,100,Town,0,10,,2,10,0,0,10
+    0900,100,Isle,10,0,,,0,-30,0,0
+
+    """
+
+  stderr = """
+    ferry: trip 0700 needed a large correction: 40 in all, with a capacity of 100
+    ferry: trip 0800 is contradictory: the exact counts can't lead from an empty boat at Town to an empty boat at Quay
+    ferry: trip 0900 needed a large correction: 30 in all, with a capacity of 100
+
+    """
+
+  piers = "Town,1,exact\nQuay,exact,exact\nIsle,1,1\n"
+  expect run_on("correct", rows, piers) == CommandResult { exit_code: 1, stdout, stderr }
+}
