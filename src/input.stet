@@ -10,7 +10,7 @@ Counters is csv.Csv
 
 // A trip's rows come together, in the order of its stops. Only its last has no `km_to_next`, so a
 // file that's cut off between two of a trip's rows is noticed.
-data Row {
+data Counts {
   trip: Name,
   capacity: Capacity,
   pier: Name,
@@ -20,7 +20,12 @@ data Row {
   km_to_next: Kilometers?,
 }
 
-Row is csv.Csv
+Counts is csv.Csv
+
+// A row of either file, with its line number.
+data Row<T> { line: Size, cells: T }
+
+const stop_limit_message: Text = "a trip can't have more than {max_stops.with_commas()} stops"
 
 pub table Problem | message: Str {
   repeated_pier   | "this pier is listed twice"
@@ -30,7 +35,7 @@ pub table Problem | message: Str {
   unfinished_trip | "this row has a km_to_next, but its trip has no next pier"
   no_crossing     | "a trip's first row needs a km_to_next"
   other_capacity  | "the capacity isn't the same as in the trip's first row"
-  too_many_stops  | "a trip can't have more than 250,000 stops"
+  too_many_stops  | stop_limit_message
 }
 
 pub data Invalid { line: Size, problem: Problem }
@@ -38,6 +43,8 @@ pub data Invalid { line: Size, problem: Problem }
 Invalid is Shown {
   fn text(self) -> Text { "line {@line}: {@problem.message}" }
 }
+
+fn Row.invalid(self, problem: Problem) -> Invalid { Invalid { line: @line, problem } }
 
 pub data MissingColumn { name: Text }
 
@@ -72,89 +79,128 @@ fn is_blank_cell(cell: Str) -> Bool {
   unquoted.trim_chars(padding).is_empty()
 }
 
-// The reader can't judge this, since it would take such a row for the header, or refuse its width.
 // Splitting at every comma is enough, as a blank cell has none inside it.
 fn is_blank_row(line: Str, is_first: Bool) -> Bool {
   cells = if is_first { line.trim_prefix("\u{feff}") } else { line }
   cells.trim_suffix("\r").split(',').all(is_blank_cell)
 }
 
-// Returns each record with its line. The header is checked even if no rows follow it.
-fn read_rows<T: csv.Csv + Owned>(text: Str) -> List<(Size, T)> {
-  var reader = csv.named_line_reader_with(layout), rows = List<(Size, T)>()
+// Returns the file's lines, with each blank row emptied. The reader would take such a row for the
+// header, or refuse its width. But it skips an empty line, and still counts it.
+fn lines_of(text: Str) -> List<Str> {
+  var lines = List<Str>()
   for at, line in text.split('\n') {
-    // The reader skips an empty line, and still counts it.
-    row = if is_blank_row(line, is_first: at == 0) { "" } else { line }
-    had_header = not reader.names.is_empty()
-    match reader.add_line("{row}\n") {
-      :row => rows.push((reader.line, reader.decode<T>(csv.RecordOptions { trim_cells: true })))
-      :need_input => if not had_header and not reader.names.is_empty() { check_header<T>(reader) }
-      :invalid(kind) => fail csv.ParseError { line: reader.error_line(), kind }
-    }
-
-    // Each line is a whole row, or a stray quote would take the next rows into its cell.
-    if reader.end() is :invalid(kind) { fail csv.ParseError { line: reader.error_line(), kind } }
+    lines.push(if is_blank_row(line, is_first: at == 0) { "" } else { line })
   }
 
-  if reader.names.is_empty() { check_header<T>(reader) }
+  lines
+}
+
+// Gives the reader a line, and returns whether it was a row, and not empty or the header.
+fn read_line(edit reader: csv.LineReader, line: Str) -> Bool {
+  var outcome = reader.add_line("{line}\n")
+
+  // A row has to end with its line, or a stray quote would take the next rows into its cell.
+  if outcome is :need_input { outcome = reader.end() }
+  if outcome is :invalid(kind) { fail csv.ParseError { line: reader.error_line(), kind } }
+  outcome is :row
+}
+
+// Reads as far as the header, or to the end if there's none, and returns the lines that are left.
+fn read_header(edit reader: csv.LineReader, lines: [Str]) -> [Str] {
+  for at, line in lines {
+    _ = read_line(edit reader, line)
+    if not reader.names.is_empty() { return lines[at + 1..] }
+  }
+
+  []
+}
+
+fn read_rows<T: csv.Csv + Owned>(text: Str) -> List<Row<T>> {
+  var reader = csv.named_line_reader_with(layout), rows = List<Row<T>>()
+  lines = lines_of(text)
+  body = read_header(edit reader, lines)
+  check_header<T>(reader)
+  for line in body {
+    if not read_line(edit reader, line) { continue }
+    cells = reader.decode<T>(csv.RecordOptions { trim_cells: true })
+    rows.push(Row { line: reader.line, cells })
+  }
+
   rows
 }
 
 // Returns the counters at each pier, by its name.
 pub fn read_counters(text: Str) -> Map<Text, Counters> {
   var piers = Map<Text, Counters>()
-  for (line, counters) in read_rows<Counters>(text) {
-    if piers.has(counters.pier) { fail Invalid { line, problem: :repeated_pier } }
-    piers[counters.pier] = counters
+  for row in read_rows<Counters>(text) {
+    if piers.has(row.cells.pier) { fail row.invalid(:repeated_pier) }
+    piers[row.cells.pier] = row.cells
   }
 
   piers
 }
 
-// Builds a trip from its rows, of which only the last may lack a distance.
-fn trip_from(rows: [(Size, Row)], piers: Map<Text, Counters>) -> Trip {
+// Returns the position after the last row of the trip that begins at `first`. Its checks are those
+// that decide which rows are one trip's. `ended` has the names of the earlier trips.
+fn find_trip_end(rows: [Row<Counts>], first: Size, ended: Set<Text>) -> Size {
+  proved require first < rows.size
+  claim if succeeds { first < result <= min(rows.size, first + max_stops) }
+
+  var at = first
+  loop {
+    row = rows[at]
+    if at > 0 and row.cells == rows[at - 1].cells { fail row.invalid(:repeated_row) }
+    if ended.has(row.cells.trip) { fail row.invalid(:repeated_trip) }
+    if at - first >= max_stops { fail row.invalid(:too_many_stops) }
+
+    at += 1
+    if row.cells.km_to_next is none { return at }
+    if at == rows.size or rows[at].cells.trip != row.cells.trip {
+      fail row.invalid(:unfinished_trip)
+    }
+  }
+}
+
+// Builds a trip from rows that are known to be all of its own. Its checks are of what they hold.
+fn build_trip(rows: [Row<Counts>], piers: Map<Text, Counters>) -> Trip {
   proved require rows.size <= max_stops
 
-  (first_line, first) = rows[0]
-  if rows.size < 2 { fail Invalid { line: first_line, problem: :no_crossing } }
+  first = rows[0]
+  if rows.size < 2 { fail first.invalid(:no_crossing) }
 
   var stops = List<Stop>()
-  for (line, row) in rows {
-    if row.capacity != first.capacity { fail Invalid { line, problem: :other_capacity } }
-    counters = piers.get(row.pier) else fail Invalid { line, problem: :unknown_pier }
+  for row in rows {
+    counts = row.cells
+    if counts.capacity != first.cells.capacity { fail row.invalid(:other_capacity) }
+    counters = piers.get(counts.pier) else fail row.invalid(:unknown_pier)
     stops.push(Stop {
-      pier: row.pier,
-      off: Reading { count: row.off, reliability: counters.off_reliability },
-      on: Reading { count: row.on, reliability: counters.on_reliability },
-      head_count: row.head_count,
+      pier: counts.pier,
+      off: Reading { count: counts.off, reliability: counters.off_reliability },
+      on: Reading { count: counts.on, reliability: counters.on_reliability },
+      head_count: counts.head_count,
     })
   }
 
-  distances = rows.filter_map(((_, row)) => row.km_to_next)
-  Trip { name: first.trip, capacity: first.capacity, stops, distances }
+  distances = rows.filter_map(row => row.cells.km_to_next)
+  Trip { name: first.cells.trip, capacity: first.cells.capacity, stops, distances }
 }
 
-fn trips_from(rows: [(Size, Row)], piers: Map<Text, Counters>) -> List<Trip> {
+fn group_into_trips(rows: [Row<Counts>], piers: Map<Text, Counters>) -> List<Trip> {
   // No row is left out of the trips, and no stop is added.
   claim if succeeds { result.sum(trip => trip.stops.size) == rows.size }
 
-  var found = List<Trip>(), names = Set<Text>(), first = 0
-  for at, (line, row) in rows {
-    if at > 0 and row == rows[at - 1].1 { fail Invalid { line, problem: :repeated_row } }
-    if names.has(row.trip) { fail Invalid { line, problem: :repeated_trip } }
-    if at - first >= max_stops { fail Invalid { line, problem: :too_many_stops } }
-    if row.km_to_next is none {
-      found.push(trip_from(rows[first..at + 1], piers))
-      names.add(row.trip)
-      first = at + 1
-    } else if at + 1 == rows.size or rows[at + 1].1.trip != row.trip {
-      fail Invalid { line, problem: :unfinished_trip }
-    }
+  var found = List<Trip>(), ended = Set<Text>(), first: Size = 0
+  while first < rows.size {
+    end = find_trip_end(rows, first, ended)
+    found.push(build_trip(rows[first..end], piers))
+    ended.add(rows[first].cells.trip)
+    first = end
   }
 
   found
 }
 
 pub fn read_trips(text: Str, piers: Map<Text, Counters>) -> List<Trip> {
-  trips_from(read_rows<Row>(text), piers)
+  group_into_trips(read_rows<Counts>(text), piers)
 }
