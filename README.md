@@ -133,7 +133,7 @@ just as many stops as there were rows read (src/input.stet).
   satisfied, and all of the earlier head counts can be met together.
 - The correction never loops forever.
 
-**The size of a correction** (src/balancing.stet, src/corrections.stet):
+**The size of a correction** (src/corrections.stet):
 - It's 0 just when no count that was given has changed.
 - On a trip with no blanks, no load is further than that size from what the counts add up to.
 - A size counts as large just when it's more than a quarter of the capacity. That the size is

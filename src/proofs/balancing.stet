@@ -23,6 +23,13 @@ proof fn is_witness(stops: [Stop], start: Int, end: Int, attempt: Attempt) {
   claim can_go_between(stops, start, end)
 }
 
+spec fn are_flows_of(stops: [Stop], flows: [Flow]) -> Bool {
+  flows.size == 2 * stops.size and every at, stop in stops {
+    flows[2 * at] == Flow { direction: :off, reading: stop.off }
+      and flows[2 * at + 1] == Flow { direction: :on, reading: stop.on }
+  }
+}
+
 // Returns the load before each flow, and after the last.
 spec fn loads_of(start: Int, calls: [Call]) -> [Int] {
   range_list(0, 2 * calls.size + 1).map(at => {
