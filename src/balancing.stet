@@ -24,6 +24,10 @@ pub fn correct(stops: [Stop]) -> List<Call> {
   claim if can_be_corrected(stops) { succeeds }
   claim if fails Contradiction(reason) { is_reason(stops, reason) }
   claim if fails Contradiction(reason) { is_first_reason(stops, reason) }
+
+  // Consistent counts are left untouched. The first claim is about the counts' own sums, so it
+  // doesn't rely on `is_correction`, and the second lets a blank be any number. Each has its own
+  // proof, for the reason that's given at `adds_up`.
   claim if is_consistent(stops) { succeeds and is_untouched(stops, result) }
   claim if can_be_filled(stops) { succeeds and is_untouched(stops, result) }
 

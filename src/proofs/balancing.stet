@@ -76,6 +76,11 @@ proof fn stretch_can_be_corrected(stops: [Stop], first: Int, last: Int, start: I
   }
 }
 
+// The rest of this file takes `is_consistent` down to each stretch, where `settle` claims that such
+// counts stay `is_as_counted`. The short proof for `can_be_filled` can't stand in for it. That one
+// starts from a list of Calls, whose loads fit in 64 bits, and the sums in `is_consistent` have no
+// limit. To get one from the other, all of `correct`'s claims would need a limit on the stops.
+
 // The stretch's counts are consistent with its loads at both ends.
 spec fn adds_up(stops: [Stop], start: Int, end: Int) -> Bool {
   start + net_boardings(stops) == end
