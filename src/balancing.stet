@@ -3,7 +3,7 @@
 import ./stretches { Flow }
 import ./trips { Reading, Stop }
 
-part filling, specs/balancing, proofs/balancing, proofs/cheapest_trip, proofs/filling
+part filling, specs/balancing, proofs/balancing, proofs/best_trip, proofs/filling
 
 // The corrected counts at a stop, and the load as the boat leaves it.
 pub data Call { off: Int, on: Int, load: Int }
@@ -18,7 +18,7 @@ pub type Contradiction =
 pub fn correct(stops: [Stop]) -> List<Call> {
   claim terminates
   claim if succeeds { is_correction(stops, result) }
-  claim if succeeds { is_cheapest(stops, result) }
+  claim if succeeds { is_best(stops, result) }
   claim if succeeds { spares_zeros(stops, result) }
   claim if succeeds { is_lowest(stops, result) }
   claim if can_be_corrected(stops) { succeeds }
@@ -47,7 +47,7 @@ pub fn correct(stops: [Stop]) -> List<Call> {
     invariant meets_head_counts(stops[..calls.size], calls)
     invariant every at in calls.size..last { stops[at].head_count is none }
     invariant if last == stops.size { calls.size == last and start == 0 }
-    invariant is_cheapest_so_far(stops, calls)
+    invariant is_best_so_far(stops, calls)
     invariant calls.size == 0
       or calls.size == stops.size
       or stops[calls.size - 1].head_count == start
@@ -66,22 +66,22 @@ pub fn correct(stops: [Stop]) -> List<Call> {
     proof stretch_adds_up(stops, first, last, start, end)
     stretch = correct_stretch(stops[first..last + 1], start, end)
       else fail Contradiction.exact_counts(first, last)
-    proof stays_cheapest(stops, last, start, end, calls, stretch)
+    proof stays_best(stops, last, start, end, calls, stretch)
     calls.append(stretch)
     start = end
   }
 
   lowest = lowest_filling(stops, calls)
   proof loads_add_up(stops, lowest)
-  proof cheapest_is_untouched(stops, lowest)
-  proof cheapest_spares_zeros(stops, lowest)
+  proof best_is_untouched(stops, lowest)
+  proof best_spares_zeros(stops, lowest)
   lowest
 }
 
 fn correct_stretch(stops: [Stop], start: Int, end: Int) -> List<Call>? {
   proved require start >= 0 and end >= 0
   claim if result is some(calls) { goes_between(stops, start, end, calls) }
-  claim if result is some(calls) { is_cheapest_between(stops, start, end, calls) }
+  claim if result is some(calls) { is_best_between(stops, start, end, calls) }
   claim if can_go_between(stops, start, end) { result is not none }
   claim if adds_up(stops, start, end) { result is some(calls) and is_untouched(stops, calls) }
 
@@ -95,7 +95,7 @@ fn correct_stretch(stops: [Stop], start: Int, end: Int) -> List<Call>? {
     load: loads[2 * at + 2],
   })
 
-  proof calls_are_cheapest(stops, start, end, flows, loads, calls)
+  proof calls_are_best(stops, start, end, flows, loads, calls)
   calls
 }
 

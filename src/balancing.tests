@@ -166,7 +166,7 @@ table Trust | reliability: Reliability {
 
 // This compares every count, so it checks who takes a tie as well as the cost, and every
 // highest load.
-fn expect_cheapest(stops: [Stop]) {
+fn expect_best(stops: [Stop]) {
   if model.correction(stops) is some(calls) {
     expect correct(stops) == calls
     expect highest_loads(stops, calls) == model.highest_loads(stops)
@@ -184,10 +184,10 @@ fn small_stops(trip: SmallTrip) -> List<Stop> {
   })
 }
 
-test "no other correction is cheaper" (trip: SmallTrip) { expect_cheapest(small_stops(trip)) }
+test "no other correction is better" (trip: SmallTrip) { expect_best(small_stops(trip)) }
 
 // With no head counts or exact counters, these are long stretches that often run empty midway.
-test "no other correction of a long stretch is cheaper" (seed: u64) {
+test "no other correction of a long stretch is better" (seed: u64) {
   var rng = random.new(seed), stops = List<Stop>()
   for _ in 0..8 {
     off = Reading { count: rng.below(7), reliability: :weighted(1 + rng.below(4)) }
@@ -195,19 +195,19 @@ test "no other correction of a long stretch is cheaper" (seed: u64) {
     stops.push(Stop { pier: "P", off, on })
   }
 
-  expect_cheapest(stops)
+  expect_best(stops)
 
   // A few blanks leave parts that still need correcting, and ties among their counters.
   for _ in 0..3 {
     edit stop = stops[rng.below(stops.size)]
     if rng.below(2) == 0 { stop.off.count = none } else { stop.on.count = none }
-    expect_cheapest(stops)
+    expect_best(stops)
   }
 }
 
 // A few boardings can't cover the departures, so these are the stretches that are split by closing
 // only part of their gap. Backward, it's the boardings that can't be covered.
-test "no other correction of a one-sided trip is cheaper" (seed: u64) {
+test "no other correction of a one-sided trip is better" (seed: u64) {
   var rng = random.new(seed), stops = List<Stop>()
   fall = rng.below(2)
   for at in 0..12 {
@@ -218,8 +218,8 @@ test "no other correction of a one-sided trip is cheaper" (seed: u64) {
 
   stops[11].on.count = 0
   if rng.below(2) == 0 { stops[rng.below(11)].head_count = rng.below(3) }
-  expect_cheapest(stops)
-  expect_cheapest(stops.reversed()
+  expect_best(stops)
+  expect_best(stops.reversed()
     .map(stop => Stop { ..stop, off: stop.on, on: stop.off, head_count: none }))
 }
 
@@ -230,7 +230,7 @@ test "any counts may be missing" (trip: SmallTrip, seed: u64) {
     if rng.below(4) == 0 { stop.on.count = none }
   }
 
-  expect_cheapest(stops)
+  expect_best(stops)
 }
 
 // Equally reliable counters tie most often. This tries every such trip of three stops, with counts
@@ -240,9 +240,9 @@ test "a tie goes to the later counter, in every small trip" {
   for number in 0..4.pow(6) {
     counts = List.filled_by(6, at => choices[number / 4.pow(at) % 4])
     var stops = stops_of([(counts[0], counts[1]), (counts[2], counts[3]), (counts[4], counts[5])])
-    expect_cheapest(stops)
+    expect_best(stops)
     stops[1].head_count = 1
-    expect_cheapest(stops)
+    expect_best(stops)
   }
 }
 
@@ -258,7 +258,7 @@ test "believing zeros changes only the answers that would raise one" (trip: Smal
     }
   }
 
-  expect_cheapest(stops)
+  expect_best(stops)
   without = model.correction(stops, believes_zeros: false) else return
 
   // The trip mustn't become contradictory, even if a 0 has to be raised.

@@ -41,13 +41,13 @@ fn step(ways: [Way?], reading: Reading, sign: Int, believes_zeros: Bool) -> List
   })
 }
 
-// No cheapest correction needs more people than were counted in all.
+// The best correction never needs more people than were counted in all.
 fn all_counted(stops: [Stop]) -> Int {
   stops.sum(stop => (stop.on.count else 0) + (stop.off.count else 0) + (stop.head_count else 0))
 }
 
-// Returns each stop's departures and then its boardings, in one of the cheapest corrections.
-fn cheapest_counts(stops: [Stop], believes_zeros: Bool = true) -> List<Int>? {
+// Returns each stop's departures and then its boardings, in one of the best corrections.
+fn best_counts(stops: [Stop], believes_zeros: Bool = true) -> List<Int>? {
   var ways: List<Way?> = [Way { invented: 0, cost: 0, changes: [], counts: [] }]
   ways.grow_by(all_counted(stops), none)
   for stop in stops {
@@ -98,10 +98,10 @@ fn possible_loads(stops: [Stop], counts: [Int], limit: Int) -> List<List<Int>> {
   loads
 }
 
-// Returns the cheapest correction with its lowest filling, or none if there isn't any. Without
+// Returns the best correction with its lowest filling, or none if there isn't any. Without
 // `believes_zeros`, a 0 takes its share like any other count.
 pub fn correction(stops: [Stop], believes_zeros: Bool = true) -> List<Call>? {
-  counts = try cheapest_counts(stops, believes_zeros)
+  counts = try best_counts(stops, believes_zeros)
   loads = possible_loads(stops, counts, all_counted(stops)).map(possible => possible[0])
   List.filled_by(stops.size, at => {
     rise = loads[at + 1] - loads[at]
@@ -119,7 +119,7 @@ pub fn correction(stops: [Stop], believes_zeros: Bool = true) -> List<Call>? {
 // Returns the highest load after each stop, or none where there's no limit. A load that has a limit
 // is at most all of the held counts together, and one that hasn't can be more.
 pub fn highest_loads(stops: [Stop]) -> List<Int?> {
-  counts = cheapest_counts(stops) else return []
+  counts = best_counts(stops) else return []
   all_held = counts.sum() + stops.sum(stop => stop.head_count else 0)
   possible_loads(stops, counts, 2 * all_held + 1)[1..].map(possible => {
     most = possible[possible.size - 1]

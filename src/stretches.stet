@@ -5,7 +5,7 @@
 import ./shares { Taker }
 import ./trips { Reading }
 
-part splitting, proofs/stretches, proofs/cheapest_stretch
+part splitting, proofs/stretches, proofs/best_stretch
 
 pub type Direction = off | on
 pub data Flow { direction: Direction, reading: Reading }
@@ -69,14 +69,14 @@ pub spec fn is_no_worse(flows: [Flow], loads: [Int], other: [Int]) -> Bool {
 }
 
 // No correction is better than these loads.
-pub spec fn is_cheapest(flows: [Flow], start: Int, end: Int, loads: [Int]) -> Bool {
+pub spec fn is_best(flows: [Flow], start: Int, end: Int, loads: [Int]) -> Bool {
   every other: Candidate {
     if is_correction(flows, start, end, other.loads) { is_no_worse(flows, loads, other.loads) }
   }
 }
 
 // The same, even among loads that go negative.
-spec fn is_cheapest_connection(flows: [Flow], start: Int, end: Int, loads: [Int]) -> Bool {
+spec fn is_best_connection(flows: [Flow], start: Int, end: Int, loads: [Int]) -> Bool {
   every other: Candidate {
     if connects(flows, start, end, other.loads) { is_no_worse(flows, loads, other.loads) }
   }
@@ -141,7 +141,7 @@ fn share_gap(flows: [Flow], gap: Int) -> List<Int>? {
   portions
 }
 
-// Returns a missing count that can take the whole gap. Any would be as cheap, but the first
+// Returns a missing count that can take the whole gap. Any would be as good, but the first
 // boardings or the last departures keep the loads highest. With another, `settle` might split a
 // stretch at one blank after another, in quadratic time.
 fn free_flow(flows: [Flow], gap: Int) -> Size? {
@@ -162,10 +162,10 @@ fn all_to(free: Size, people: Size, size: Size) -> List<Int> {
   portions
 }
 
-// Returns the cheapest loads from `start` to `end`, even if some are negative.
+// Returns the best loads from `start` to `end`, even if some are negative.
 fn spread(flows: [Flow], start: Int, end: Int) -> List<Int>? {
   claim if result is some(loads) { connects(flows, start, end, loads) }
-  claim if result is some(loads) { is_cheapest_connection(flows, start, end, loads) }
+  claim if result is some(loads) { is_best_connection(flows, start, end, loads) }
   claim if can_be_corrected(flows, start, end) { result is not none }
   claim if start + flows.sum(flow => flow.change()) == end {
     result is some(loads) and is_as_counted(flows, loads)
@@ -191,22 +191,23 @@ fn spread(flows: [Flow], start: Int, end: Int) -> List<Int>? {
     loads.push(loads[at] + flow.change() + adjustment)
   }
 
-  prove is_cheapest_connection(flows, start, end, loads) by {
+  prove is_best_connection(flows, start, end, loads) by {
     if has_free_flow(flows, gap) {
-      free_is_cheapest(flows, start, end, loads)
+      free_is_best(flows, start, end, loads)
     } else {
-      sharing_is_cheapest(flows, start, end, gap, portions, loads)
+      sharing_is_best(flows, start, end, gap, portions, loads)
     }
   }
 
   loads
 }
 
-// Returns the cheapest correction, or none if there isn't any.
+// Returns the best correction, or none if there isn't any. That adds the fewest people to counts of
+// 0, and is the cheapest that does.
 pub fn settle(flows: [Flow], start: Int, end: Int) -> List<Int>? {
   proved require start >= 0 and end >= 0
   claim if result is some(loads) { is_correction(flows, start, end, loads) }
-  claim if result is some(loads) { is_cheapest(flows, start, end, loads) }
+  claim if result is some(loads) { is_best(flows, start, end, loads) }
   claim if can_be_corrected(flows, start, end) { result is not none }
   claim if is_consistent(flows, start, end) {
     result is some(loads) and is_as_counted(flows, loads)
@@ -219,12 +220,12 @@ pub fn settle(flows: [Flow], start: Int, end: Int) -> List<Int>? {
   lowest = lowest_point(loads)
   if loads[lowest] >= 0 { return loads }
 
-  // Costs are convex, so a cheapest correction has the boat empty where the load fell furthest.
+  // Costs are convex, so a best correction has the boat empty where the load fell furthest.
   // That makes two shorter stretches.
   (guide, split) = nearer_the_middle(flows, start, end, lowest) else (loads, lowest)
   proof halves_can_be_corrected(flows, start, end, guide, split)
   before = try settle(flows[..split], start, 0)
   after = try settle(flows[split..], 0, end)
-  proof halves_are_cheapest(flows, start, end, guide, split, before, after)
+  proof halves_are_best(flows, start, end, guide, split, before, after)
   before + after[1..]
 }

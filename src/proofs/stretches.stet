@@ -54,12 +54,12 @@ proof fn correction_needs_room(flows: [Flow], start: Int, end: Int, gap: Int) {
   }
 }
 
-// The loads are the cheapest way to their own end, which needn't be the stretch's. They're lowest
+// The loads are the best way to their own end, which needn't be the stretch's. They're lowest
 // at `lowest`, and if they were raised to be 0 there, neither end would be below its known load.
 spec fn shows_split(flows: [Flow], start: Int, end: Int, loads: [Int], lowest: Int) -> Bool {
   loads.size == flows.size + 1
     and connects(flows, start, loads[flows.size], loads)
-    and is_cheapest_connection(flows, start, loads[flows.size], loads)
+    and is_best_connection(flows, start, loads[flows.size], loads)
     and 0 < lowest < flows.size
     and loads[lowest] <= min(0, loads[flows.size] - end)
     and every load in loads { load >= loads[lowest] }

@@ -91,7 +91,8 @@ spec fn is_no_worse(stops: [Stop], calls: [Call], other: [Call]) -> Bool {
   (invented(stops, calls), cost(stops, calls)) <= (invented(stops, other), cost(stops, other))
 }
 
-spec fn is_cheapest(stops: [Stop], calls: [Call]) -> Bool {
+// No correction invents fewer people, and none that invents as many is cheaper.
+spec fn is_best(stops: [Stop], calls: [Call]) -> Bool {
   every other: List<Call> {
     if is_correction(stops, other) { is_no_worse(stops, calls, other) }
   }

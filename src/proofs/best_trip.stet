@@ -1,15 +1,15 @@
-// Why the cheapest stretches make the cheapest trip. Every correction has the same loads at the
+// Why the best stretches make the best trip. Every correction has the same loads at the
 // head counts, so it can't gain in one stretch by paying more in another.
 part of balancing
 
-spec fn is_cheapest_between(stops: [Stop], start: Int, end: Int, calls: [Call]) -> Bool {
+spec fn is_best_between(stops: [Stop], start: Int, end: Int, calls: [Call]) -> Bool {
   every other: Attempt {
     if goes_between(stops, start, end, other.calls) { is_no_worse(stops, calls, other.calls) }
   }
 }
 
-// No correction of the trip is cheaper over the stops that these calls cover.
-spec fn is_cheapest_so_far(stops: [Stop], calls: [Call]) -> Bool {
+// No correction of the trip is better over the stops that these calls cover.
+spec fn is_best_so_far(stops: [Stop], calls: [Call]) -> Bool {
   calls.size <= stops.size and every other: List<Call> {
     if is_correction(stops, other) { is_no_worse(stops[..calls.size], calls, other[..calls.size]) }
   }
@@ -32,7 +32,7 @@ proof fn costs_agree(stops: [Stop], flows: [Flow], loads: [Int], calls: [Call]) 
   costs_agree(stops[..last], flows[..2 * last], loads[..2 * last + 1], calls[..last])
 }
 
-proof fn calls_are_cheapest(
+proof fn calls_are_best(
   stops: [Stop],
   start: Int,
   end: Int,
@@ -44,8 +44,8 @@ proof fn calls_are_cheapest(
     and are_flows_of(stops, flows)
     and are_calls_of(loads, calls)
     and calls.size == stops.size
-  require stretches.is_cheapest(flows, start, end, loads)
-  claim is_cheapest_between(stops, start, end, calls)
+  require stretches.is_best(flows, start, end, loads)
+  claim is_best_between(stops, start, end, calls)
 
   prove every other: Attempt {
     if goes_between(stops, start, end, other.calls) { is_no_worse(stops, calls, other.calls) }
@@ -67,13 +67,12 @@ proof fn cost_splits(stops: [Stop], calls: [Call], at: Int) {
   }
 }
 
-proof fn is_no_dearer(stops: [Stop], start: Int, end: Int, calls: [Call], other: Attempt) {
-  require is_cheapest_between(stops, start, end, calls)
-    and goes_between(stops, start, end, other.calls)
+proof fn best_is_no_worse(stops: [Stop], start: Int, end: Int, calls: [Call], other: Attempt) {
+  require is_best_between(stops, start, end, calls) and goes_between(stops, start, end, other.calls)
   claim is_no_worse(stops, calls, other.calls)
 }
 
-proof fn stays_cheapest(
+proof fn stays_best(
   stops: [Stop],
   last: Int,
   start: Int,
@@ -82,9 +81,9 @@ proof fn stays_cheapest(
   stretch: [Call],
 ) {
   require is_stretch(stops, calls.size, last, start, end) and calls.size + stretch.size == last + 1
-  require is_cheapest_so_far(stops, calls)
-  require is_cheapest_between(stops[calls.size..last + 1], start, end, stretch)
-  claim is_cheapest_so_far(stops, calls + stretch)
+  require is_best_so_far(stops, calls)
+  require is_best_between(stops[calls.size..last + 1], start, end, stretch)
+  claim is_best_so_far(stops, calls + stretch)
 
   spec first = calls.size
   cost_splits(stops[..last + 1], calls + stretch, first)
@@ -94,7 +93,7 @@ proof fn stays_cheapest(
     }
   } by {
     cost_splits(stops[..last + 1], other[..last + 1], first)
-    is_no_dearer(stops[first..last + 1], start, end, stretch, Attempt {
+    best_is_no_worse(stops[first..last + 1], start, end, stretch, Attempt {
       calls: other[first..last + 1],
     })
   }
@@ -116,18 +115,18 @@ proof fn only_zeros_invent(stops: [Stop], calls: [Call]) {
   if last >= 0 { only_zeros_invent(stops[..last], calls[..last]) }
 }
 
-proof fn cheapest_spares_zeros(stops: [Stop], calls: [Call]) {
-  require is_correction(stops, calls) and is_cheapest(stops, calls)
+proof fn best_spares_zeros(stops: [Stop], calls: [Call]) {
+  require is_correction(stops, calls) and is_best(stops, calls)
   claim spares_zeros(stops, calls)
 
   only_zeros_invent(stops, calls)
 }
 
-// If some correction changes no count then it's free, and so the cheapest changes none either.
-proof fn cheapest_is_untouched(stops: [Stop], calls: [Call]) {
-  require is_correction(stops, calls) and is_cheapest(stops, calls)
+// If some correction changes no count then it's free, and so the best changes none either.
+proof fn best_is_untouched(stops: [Stop], calls: [Call]) {
+  require is_correction(stops, calls) and is_best(stops, calls)
   claim if can_be_filled(stops) { is_untouched(stops, calls) }
 
-  cheapest_spares_zeros(stops, calls)
+  best_spares_zeros(stops, calls)
   only_untouched_is_free(stops, calls)
 }

@@ -1,6 +1,6 @@
-// Why no correction of a stretch is cheaper than the one that `settle` finds.
+// Why no correction of a stretch is better than the one that `settle` finds.
 //
-// `spread` is cheapest because there's one price of a person at which every counter is content with
+// `spread` is best because there's one price of a person at which every counter is content with
 // its share. That price is 0 if a missing count takes the gap. Splitting at the lowest load loses
 // nothing, because any correction can be made to empty there at no extra cost.
 //
@@ -189,7 +189,7 @@ proof fn priced_is_no_worse(
   loads_pay_price(flows, loads, other, invents, costs)
 }
 
-proof fn sharing_is_cheapest(
+proof fn sharing_is_best(
   flows: [Flow],
   start: Int,
   end: Int,
@@ -203,10 +203,10 @@ proof fn sharing_is_cheapest(
     loads[at + 1] - loads[at] == flow.change() + toward(gap, portions[at])
   }
 
-  claim is_cheapest_connection(flows, start, end, loads)
+  claim is_best_connection(flows, start, end, loads)
 
   prove every price: Price {
-    if is_price(flows, gap, portions, price) { is_cheapest_connection(flows, start, end, loads) }
+    if is_price(flows, gap, portions, price) { is_best_connection(flows, start, end, loads) }
   } by {
     prove every other: Candidate {
       if connects(flows, start, end, other.loads) { is_no_worse(flows, loads, other.loads) }
@@ -216,14 +216,14 @@ proof fn sharing_is_cheapest(
   }
 }
 
-proof fn free_is_cheapest(flows: [Flow], start: Int, end: Int, loads: [Int]) {
+proof fn free_is_best(flows: [Flow], start: Int, end: Int, loads: [Int]) {
   require connects(flows, start, end, loads)
   require every at, flow in flows {
     flow_cost(flow, loads[at + 1] - loads[at]) == 0
       and flow_invented(flow, loads[at + 1] - loads[at]) == 0
   }
 
-  claim is_cheapest_connection(flows, start, end, loads)
+  claim is_best_connection(flows, start, end, loads)
 
   prove every other: Candidate {
     if connects(flows, start, end, other.loads) { is_no_worse(flows, loads, other.loads) }
@@ -294,24 +294,23 @@ proof fn cost_splits(flows: [Flow], loads: [Int], at: Int) {
   }
 }
 
-proof fn is_no_dearer(flows: [Flow], start: Int, end: Int, loads: [Int], other: Candidate) {
-  require is_cheapest(flows, start, end, loads) and is_correction(flows, start, end, other.loads)
+proof fn best_is_no_worse(flows: [Flow], start: Int, end: Int, loads: [Int], other: Candidate) {
+  require is_best(flows, start, end, loads) and is_correction(flows, start, end, other.loads)
   claim is_no_worse(flows, loads, other.loads)
 }
 
-proof fn connection_is_no_dearer(
+proof fn best_connection_is_no_worse(
   flows: [Flow],
   start: Int,
   end: Int,
   loads: [Int],
   other: Candidate,
 ) {
-  require is_cheapest_connection(flows, start, end, loads)
-    and connects(flows, start, end, other.loads)
+  require is_best_connection(flows, start, end, loads) and connects(flows, start, end, other.loads)
   claim is_no_worse(flows, loads, other.loads)
 }
 
-proof fn halves_are_no_dearer(
+proof fn halves_are_no_worse(
   flows: [Flow],
   start: Int,
   end: Int,
@@ -322,8 +321,7 @@ proof fn halves_are_no_dearer(
   other: [Int],
 ) {
   require shows_split(flows, start, end, loads, lowest)
-  require is_cheapest(flows[..lowest], start, 0, before)
-    and is_cheapest(flows[lowest..], 0, end, after)
+  require is_best(flows[..lowest], start, 0, before) and is_best(flows[lowest..], 0, end, after)
   require is_correction(flows, start, end, other)
   claim (
     invented(flows[..lowest], before) + invented(flows[lowest..], after),
@@ -334,20 +332,20 @@ proof fn halves_are_no_dearer(
   spec lower = range_list(0, loads.size).map(at => min(other[at], loads[at] + lift))
   spec upper = range_list(0, loads.size).map(at => max(other[at] - lift, loads[at]))
   uncrossing_costs_no_more(flows, loads, other, lift, lower, upper)
-  connection_is_no_dearer(flows, start, loads[flows.size], loads, Candidate { loads: upper })
+  best_connection_is_no_worse(flows, start, loads[flows.size], loads, Candidate { loads: upper })
 
   // `upper` is no better than the loads, which leaves `lower` no worse than `other`.
   prove is_correction(flows, start, end, lower) and lower[lowest] == 0
   cost_splits(flows, lower, lowest)
 
   // `lower` is empty at `lowest`, so its first half is a correction.
-  is_no_dearer(flows[..lowest], start, 0, before, Candidate { loads: lower[..lowest + 1] })
+  best_is_no_worse(flows[..lowest], start, 0, before, Candidate { loads: lower[..lowest + 1] })
 
   // That goes for the second half too.
-  is_no_dearer(flows[lowest..], 0, end, after, Candidate { loads: lower[lowest..] })
+  best_is_no_worse(flows[lowest..], 0, end, after, Candidate { loads: lower[lowest..] })
 }
 
-proof fn halves_are_cheapest(
+proof fn halves_are_best(
   flows: [Flow],
   start: Int,
   end: Int,
@@ -358,15 +356,14 @@ proof fn halves_are_cheapest(
 ) {
   require shows_split(flows, start, end, loads, lowest)
   require connects(flows[..lowest], start, 0, before) and connects(flows[lowest..], 0, end, after)
-  require is_cheapest(flows[..lowest], start, 0, before)
-    and is_cheapest(flows[lowest..], 0, end, after)
-  claim is_cheapest(flows, start, end, before + after[1..])
+  require is_best(flows[..lowest], start, 0, before) and is_best(flows[lowest..], 0, end, after)
+  claim is_best(flows, start, end, before + after[1..])
 
   spec joined = before + after[1..]
   cost_splits(flows, joined, lowest)
   prove every other: Candidate {
     if is_correction(flows, start, end, other.loads) { is_no_worse(flows, joined, other.loads) }
   } by {
-    halves_are_no_dearer(flows, start, end, loads, lowest, before, after, other.loads)
+    halves_are_no_worse(flows, start, end, loads, lowest, before, after, other.loads)
   }
 }
