@@ -2,7 +2,7 @@
 //
 // A stretch is a list of flows, each of which is one counter's people. A correction of it is a list
 // of loads: the one before each flow, and the one after the last.
-import ./shares { Taker }
+import ./sharing { Taker, takes_nothing }
 import ./trips { Reading }
 
 part splitting, proofs/stretches, proofs/best_stretch
@@ -101,7 +101,7 @@ fn Flow.closes_for_free(self, gap: Int) -> Bool { @reading.count is none and @gr
 // Returns what the flow can do to close a gap. A count can grow by the whole gap, but can only
 // shrink to 0.
 fn Flow.taker(self, gap: Int) -> Taker {
-  :weighted(weight) = @reading.reliability else return Taker { weight: 1, room: 0 }
+  :weighted(weight) = @reading.reliability else return takes_nothing
   Taker { weight, room: if @grows_to_close(gap) { gap.abs() } else { @reading.recorded() } }
 }
 
@@ -110,11 +110,7 @@ fn takers_of(flows: [Flow], gap: Int, at_zeros: Bool) -> List<Taker> {
   claim are_takers_of(flows, gap, at_zeros, result)
 
   flows.map(flow => {
-    if (flow.reading.count == 0) == at_zeros {
-      flow.taker(gap)
-    } else {
-      Taker { weight: 1, room: 0 }
-    }
+    if (flow.reading.count == 0) == at_zeros { flow.taker(gap) } else { takes_nothing }
   })
 }
 
@@ -122,23 +118,21 @@ fn takers_of(flows: [Flow], gap: Int, at_zeros: Bool) -> List<Taker> {
 // others have no room for, since without that a trip that can be corrected would be contradictory.
 fn share_gap(flows: [Flow], gap: Int) -> List<Int>? {
   claim (result is none) == (flows.sum(flow => room(flow, gap)) < gap.abs())
-  claim if result is some(portions) {
-    portions.sum() == gap.abs() and has_price(flows, gap, portions)
-  }
+  claim if result is some(shares) { shares.sum() == gap.abs() and has_price(flows, gap, shares) }
 
   others = takers_of(flows, gap, at_zeros: false)
   left_over = gap.abs() - others.sum(taker => taker.room)
   if left_over <= 0 {
-    portions = try shares.split(gap.abs(), others)
-    proof others_have_price(flows, gap, others, portions)
-    return portions
+    shares = try sharing.share_out(gap.abs(), others)
+    proof others_have_price(flows, gap, others, shares)
+    return shares
   }
 
   zeros = takers_of(flows, gap, at_zeros: true)
-  raised = try shares.split(left_over, zeros)
-  portions = List.filled_by(flows.size, at => others[at].room + raised[at])
-  proof zeros_have_price(flows, gap, others, zeros, raised, portions)
-  portions
+  raised = try sharing.share_out(left_over, zeros)
+  shares = List.filled_by(flows.size, at => others[at].room + raised[at])
+  proof zeros_have_price(flows, gap, others, zeros, raised, shares)
+  shares
 }
 
 // Returns a missing count that can take the whole gap. Any would be as good, but the first
@@ -157,9 +151,9 @@ fn free_flow(flows: [Flow], gap: Int) -> Size? {
 
 // Returns each of `size` flows' share of a gap, when one of them takes it all.
 fn all_to(free: Size, people: Size, size: Size) -> List<Int> {
-  var portions = List.filled(size, 0)
-  portions[free] = people
-  portions
+  var shares = List.filled(size, 0)
+  shares[free] = people
+  shares
 }
 
 // Returns the best loads from `start` to `end`, even if some are negative.
@@ -173,7 +167,7 @@ fn spread(flows: [Flow], start: Int, end: Int) -> List<Int>? {
 
   gap = end - start - flows.sum(flow => flow.change())
   proof correction_needs_room(flows, start, end, gap)
-  portions = if free_flow(flows, gap) is some(free) {
+  shares = if free_flow(flows, gap) is some(free) {
     all_to(free, gap.abs(), flows.size)
   } else {
     try share_gap(flows, gap)
@@ -184,10 +178,10 @@ fn spread(flows: [Flow], start: Int, end: Int) -> List<Int>? {
     invariant loads[at]
       == start
         + flows[..at].sum(each => each.change())
-        + if gap > 0 { portions[..at].sum() } else { -portions[..at].sum() }
+        + if gap > 0 { shares[..at].sum() } else { -shares[..at].sum() }
     invariant if gap == 0 { is_as_counted(flows[..at], loads) }
 
-    adjustment = if gap > 0 { portions[at] } else { -portions[at] }
+    adjustment = if gap > 0 { shares[at] } else { -shares[at] }
     loads.push(loads[at] + flow.change() + adjustment)
   }
 
@@ -195,7 +189,7 @@ fn spread(flows: [Flow], start: Int, end: Int) -> List<Int>? {
     if has_free_flow(flows, gap) {
       free_is_best(flows, start, end, loads)
     } else {
-      sharing_is_best(flows, start, end, gap, portions, loads)
+      sharing_is_best(flows, start, end, gap, shares, loads)
     }
   }
 

@@ -21,15 +21,15 @@ spec fn weight_of(flow: Flow) -> Int {
   if flow.reading.reliability is :weighted(weight) { weight } else { 1 }
 }
 
-// This is what `shares.split` claims.
-spec fn is_sharing(people: Int, takers: [Taker], portions: [Int]) -> Bool {
-  portions.size == takers.size
-    and portions.sum() == people
-    and (every at, portion in portions { 0 <= portion <= takers[at].room })
+// This is what `sharing.share_out` claims.
+spec fn is_sharing(people: Int, takers: [Taker], shares: [Int]) -> Bool {
+  shares.size == takers.size
+    and shares.sum() == people
+    and (every at, share in shares { 0 <= share <= takers[at].room })
     and every from in 0..takers.size {
       every to in 0..takers.size {
-        if portions[from] > 0 and portions[to] < takers[to].room {
-          last_cost(takers[from], portions[from]) <= next_cost(takers[to], portions[to])
+        if shares[from] > 0 and shares[to] < takers[to].room {
+          last_cost(takers[from], shares[from]) <= next_cost(takers[to], shares[to])
         }
       }
     }
@@ -53,36 +53,36 @@ spec fn is_content(flow: Flow, gap: Int, share: Int, raises_zeros: Bool, price: 
 
 spec data Price { raises_zeros: Bool, cost: Int }
 
-spec fn is_price(flows: [Flow], gap: Int, portions: [Int], price: Price) -> Bool {
-  price.cost >= 0 and portions.size == flows.size and every at, flow in flows {
-    is_content(flow, gap, portions[at], price.raises_zeros, price.cost)
+spec fn is_price(flows: [Flow], gap: Int, shares: [Int], price: Price) -> Bool {
+  price.cost >= 0 and shares.size == flows.size and every at, flow in flows {
+    is_content(flow, gap, shares[at], price.raises_zeros, price.cost)
   }
 }
 
-spec fn has_price(flows: [Flow], gap: Int, portions: [Int]) -> Bool {
-  any price: Price { is_price(flows, gap, portions, price) }
+spec fn has_price(flows: [Flow], gap: Int, shares: [Int]) -> Bool {
+  any price: Price { is_price(flows, gap, shares, price) }
 }
 
 // Returns the cost of the dearest person that the first `done` counters took.
-spec fn dearest(takers: [Taker], portions: [Int], done: Int) -> Int {
-  require 0 <= done <= takers.size and portions.size == takers.size
+spec fn dearest(takers: [Taker], shares: [Int], done: Int) -> Int {
+  require 0 <= done <= takers.size and shares.size == takers.size
   claim result >= 0
-  claim every at in 0..done { last_cost(takers[at], portions[at]) <= result }
+  claim every at in 0..done { last_cost(takers[at], shares[at]) <= result }
   claim result == 0 or any at in 0..done {
-    portions[at] > 0 and last_cost(takers[at], portions[at]) == result
+    shares[at] > 0 and last_cost(takers[at], shares[at]) == result
   }
 
   if done == 0 { return 0 }
-  max(dearest(takers, portions, done - 1), last_cost(takers[done - 1], portions[done - 1]))
+  max(dearest(takers, shares, done - 1), last_cost(takers[done - 1], shares[done - 1]))
 }
 
 // At the cost of the dearest person taken, no counter would rather take more or fewer.
-proof fn others_have_price(flows: [Flow], gap: Int, others: [Taker], portions: [Int]) {
-  require are_takers_of(flows, gap, false, others) and is_sharing(gap.abs(), others, portions)
-  claim has_price(flows, gap, portions)
+proof fn others_have_price(flows: [Flow], gap: Int, others: [Taker], shares: [Int]) {
+  require are_takers_of(flows, gap, false, others) and is_sharing(gap.abs(), others, shares)
+  claim has_price(flows, gap, shares)
 
-  spec price = Price { raises_zeros: false, cost: dearest(others, portions, others.size) }
-  prove is_price(flows, gap, portions, price)
+  spec price = Price { raises_zeros: false, cost: dearest(others, shares, others.size) }
+  prove is_price(flows, gap, shares, price)
 }
 
 proof fn zeros_have_price(
@@ -91,19 +91,19 @@ proof fn zeros_have_price(
   others: [Taker],
   zeros: [Taker],
   raised: [Int],
-  portions: [Int],
+  shares: [Int],
 ) {
   spec left_over = gap.abs() - others.sum(taker => taker.room)
 
   require are_takers_of(flows, gap, false, others) and are_takers_of(flows, gap, true, zeros)
-  require left_over > 0 and is_sharing(left_over, zeros, raised) and portions.size == flows.size
-  require every at, portion in portions { portion == others[at].room + raised[at] }
+  require left_over > 0 and is_sharing(left_over, zeros, raised) and shares.size == flows.size
+  require every at, share in shares { share == others[at].room + raised[at] }
 
-  claim portions.sum() == gap.abs() and has_price(flows, gap, portions)
+  claim shares.sum() == gap.abs() and has_price(flows, gap, shares)
 
   spec price = Price { raises_zeros: true, cost: dearest(zeros, raised, zeros.size) }
   prove every at in 0..flows.size { others[at].room < gap.abs() }
-  prove is_price(flows, gap, portions, price)
+  prove is_price(flows, gap, shares, price)
 }
 
 proof fn square_is_above_tangent(weight: Int, share: Int, other: Int, price: Int) {
@@ -158,15 +158,15 @@ proof fn loads_pay_price(flows: [Flow], loads: [Int], other: [Int], invents: Int
 proof fn priced_is_no_worse(
   flows: [Flow],
   gap: Int,
-  portions: [Int],
+  shares: [Int],
   price: Price,
   loads: [Int],
   other: [Int],
 ) {
   require loads.size == flows.size + 1 and connects(flows, loads[0], loads[flows.size], other)
-  require is_price(flows, gap, portions, price) and not has_free_flow(flows, gap)
+  require is_price(flows, gap, shares, price) and not has_free_flow(flows, gap)
   require every at, flow in flows {
-    loads[at + 1] - loads[at] == flow.change() + toward(gap, portions[at])
+    loads[at + 1] - loads[at] == flow.change() + toward(gap, shares[at])
   }
 
   claim is_no_worse(flows, loads, other)
@@ -179,7 +179,7 @@ proof fn priced_is_no_worse(
     flow_pays_price(
       flow,
       gap,
-      portions[at],
+      shares[at],
       price,
       loads[at + 1] - loads[at],
       other[at + 1] - other[at],
@@ -194,24 +194,24 @@ proof fn sharing_is_best(
   start: Int,
   end: Int,
   gap: Int,
-  portions: [Int],
+  shares: [Int],
   loads: [Int],
 ) {
   require connects(flows, start, end, loads)
-  require has_price(flows, gap, portions) and not has_free_flow(flows, gap)
+  require has_price(flows, gap, shares) and not has_free_flow(flows, gap)
   require every at, flow in flows {
-    loads[at + 1] - loads[at] == flow.change() + toward(gap, portions[at])
+    loads[at + 1] - loads[at] == flow.change() + toward(gap, shares[at])
   }
 
   claim is_best_connection(flows, start, end, loads)
 
   prove every price: Price {
-    if is_price(flows, gap, portions, price) { is_best_connection(flows, start, end, loads) }
+    if is_price(flows, gap, shares, price) { is_best_connection(flows, start, end, loads) }
   } by {
     prove every other: Candidate {
       if connects(flows, start, end, other.loads) { is_no_worse(flows, loads, other.loads) }
     } by {
-      priced_is_no_worse(flows, gap, portions, price, loads, other.loads)
+      priced_is_no_worse(flows, gap, shares, price, loads, other.loads)
     }
   }
 }

@@ -8,6 +8,9 @@ import ./trips { Weight }
 // A counter that can take up to `room` people of a correction.
 pub data Taker { weight: Weight, room: Size }
 
+// This stands for a counter that's left out of the sharing. Its weight makes no difference.
+pub const takes_nothing = Taker { weight: 1, room: 0 }
+
 // Returns how many people the counter takes, if none may cost more than `price`.
 pub fn Taker.share_at(self, price: Size) -> Int {
   claim 0 <= result <= @room
@@ -42,7 +45,7 @@ fn clearing_price(people: Int, takers: [Taker]) -> Size {
 }
 
 // Returns each counter's share, or none if they haven't room. A tie goes to the later counter.
-pub fn split(people: Size, takers: [Taker]) -> List<Int>? {
+pub fn share_out(people: Size, takers: [Taker]) -> List<Int>? {
   claim (result is none) == (takers.sum(taker => taker.room) < people)
   claim if result is some(shares) {
     shares.size == takers.size
