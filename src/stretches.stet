@@ -214,12 +214,12 @@ pub fn settle(flows: [Flow], start: Int, end: Int) -> List<Int>? {
   lowest = lowest_point(loads)
   if loads[lowest] >= 0 { return loads }
 
-  // Costs are convex, so a best correction has the boat empty where the load fell furthest.
-  // That makes two shorter stretches.
-  (guide, split) = nearer_the_middle(flows, start, end, lowest) else (loads, lowest)
-  proof halves_can_be_corrected(flows, start, end, guide, split)
-  before = try settle(flows[..split], start, 0)
-  after = try settle(flows[split..], 0, end)
-  proof halves_are_best(flows, start, end, guide, split, before, after)
+  // A load fell below 0, so a best correction has the boat empty somewhere on the way. Splitting at
+  // such a point makes two shorter stretches.
+  split = choose_split(flows, start, end, loads, lowest)
+  proof halves_can_be_corrected(flows, start, end, split.loads, split.at)
+  before = try settle(flows[..split.at], start, 0)
+  after = try settle(flows[split.at..], 0, end)
+  proof halves_are_best(flows, start, end, split.loads, split.at, before, after)
   before + after[1..]
 }

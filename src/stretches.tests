@@ -50,8 +50,8 @@ test "a stretch whose counts nearly all shrink to 0 is split near its middle" {
   }
 
   lowest = lowest_point(spread(flows, 0, 0) else panic("it has a correction"))
-  (_, split) = nearer_the_middle(flows, 0, 0, lowest) else panic("it has a better split")
-  expect lowest < 40 and 66 < split < 133
+  split = nearer_the_middle(flows, 0, 0, lowest) else panic("it has a better split")
+  expect lowest < 40 and 66 < split.at < 133
 }
 
 test "an exact count is kept, or there's no correction" {
