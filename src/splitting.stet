@@ -8,16 +8,16 @@
 // So the choice is only for speed. The correction is just as good with either split.
 part of stretches
 
-// A point where a best correction has the boat empty. `loads` are lowest there, and only the proofs
-// use them.
-data Split { at: Size, loads: List<Int> }
+// A point where a best correction has the boat empty, and the loads that show it by being lowest
+// there. Only the proofs have those. Keeping them at every level of `settle` could take gigabytes.
+data Split { at: Size, loads: ProofOnly<List<Int>> }
 
 // Splits the stretch where these loads from `spread` are lowest, or else nearer its middle.
-fn choose_split(flows: [Flow], start: Int, end: Int, take loads: List<Int>, lowest: Size) -> Split {
+fn choose_split(flows: [Flow], start: Int, end: Int, loads: [Int], lowest: Size) -> Split {
   proved require shows_split(flows, start, end, loads, lowest)
   claim shows_split(flows, start, end, result.loads, result.at)
 
-  nearer_the_middle(flows, start, end, lowest) else Split { at: lowest, loads }
+  nearer_the_middle(flows, start, end, lowest) else Split { at: lowest, loads: proof_only(loads) }
 }
 
 // Returns where the load is lowest. Of several such places it chooses the nearest to the middle, or
@@ -63,7 +63,7 @@ fn nearer_the_middle(flows: [Flow], start: Int, end: Int, lowest: Size) -> Split
   loads = try spread(flows, start, end - gap.sign() * left_open)
   at = lowest_point(loads)
   is_empty = loads[at] <= min(0, loads[flows.size] - end)
-  if is_empty and 0 < at < flows.size { Split { at, loads } } else { none }
+  if is_empty and 0 < at < flows.size { Split { at, loads: proof_only(loads) } } else { none }
 }
 
 // Returns how much of the gap to close, to have the lowest load near the middle if it can be.
