@@ -8,9 +8,9 @@ None.
 2. Nobody leaves a boat who wasn't aboard when it arrived, and no count is negative.
 3. Counts that are already consistent are left untouched. They're consistent if they keep rules 1
    and 2 and agree with every head count, or if their blanks can be filled so that they do.
-4. Every head count is matched exactly, however large the correction, and an exact counter's count
-   is never changed. A trip is reported as contradictory just when no filling and correction can do
-   both, which can happen with exact counts and no head count.
+4. Every head count is matched exactly, and an exact counter's count is never changed. A trip is
+   reported as contradictory just when no filling and correction can do both, which can happen with
+   exact counts and no head count.
 5. Of the corrections that keep those rules, the one chosen adds the fewest people to counts of 0,
    which is nobody if that's possible. Of those, it's the cheapest, by the counters' reliabilities.
 6. With the corrected counts held, every filling's load lies in the range shown for its crossing,
@@ -33,11 +33,8 @@ None.
   before it that also conflict aren't mentioned.
 
 **Comparing**
-- Crowding status goes by the load on the trip's busiest crossing: crowded from 80% of the boat's
-  capacity, which an option changes, and over capacity above 100%.
 - The older correction was written here from the spec's description. It puts the whole difference
   into the last pier's departures, and its negative loads count as they are in its passenger-km.
-- A contradictory trip is left out of the list of uncertain loads.
 
 **Reading**
 - Of several faults in the input, the one that's named may not be the first in the file.

@@ -1,5 +1,5 @@
-// An exhaustive search for a trip's correction. It's written from NOTES.md, and shares no code with
-// the real one.
+// An exhaustive search for a trip's correction. It's written from README.md and NOTES.md, and
+// shares no code with the real one.
 import ./balancing { Call }
 import ./trips { Reading, Stop }
 

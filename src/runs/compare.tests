@@ -1,15 +1,13 @@
 // The report that `compare` prints.
 import server/scenarios { CommandResult, run_command }
 import /src/older
-import ./helpers { equal_counters, mixed_counters, run_on, run_on_files, uneven, with_rows }
+import ./helpers { equal_counters, mixed_counters, run_on, run_on_example, uneven, with_rows }
 
-const example_counts: [u8] = embed "../../example/counts.csv"
-const example_counters: [u8] = embed "../../example/counters.csv"
 const example_report: [u8] = embed "../../example/comparison.txt"
 
 test "compare prints the example's report" with scenarios {
   stderr = "ferry: trip 0715 needed a large correction: 40 in all, with a capacity of 120\n"
-  expect run_on_files("compare", example_counts.utf8_lossy(), example_counters.utf8_lossy())
+  expect run_on_example("compare")
     == CommandResult { exit_code: 1, stdout: example_report.utf8_lossy(), stderr }
 }
 
